@@ -1,0 +1,88 @@
+// What a lookout sees of a vessel in the dark: some colored dots, and the pattern that they make.
+import ./compass { Heading }
+import ./fleet { Vessel }
+import ./lamps { Color, Lamp }
+
+// A vessel on a heading. It serves both for a question and for an answer.
+pub data Reading { vessel: Vessel, heading: Heading }
+
+// A lamp as it's seen from sea level and far off. `right` is in thousandths of the models' unit.
+pub data Dot { color: Color, right: Int, height: Int }
+
+fn dot_of(lamp: Lamp, heading: Heading) -> Dot {
+  right = lamp.forward * compass.sine(heading) + lamp.starboard * compass.cosine(heading)
+  Dot { color: lamp.color, right, height: lamp.height }
+}
+
+// The page draws these dots and no others. They're listed from the highest down.
+pub fn Reading.dots(self) -> List<Dot> {
+  // A lamp appears when the viewer is within its arc, and only then.
+  claim result
+    == @vessel.lamps()
+      .filter(lamp => lamp.arc.covers(compass.viewer_bearing(@heading)))
+      .map(lamp => dot_of(lamp, @heading))
+
+  var dots = List<Dot>()
+  for lamp in @vessel.lamps() {
+    if lamp.is_seen(@heading) { dots.push(dot_of(lamp, @heading)) }
+  }
+
+  dots
+}
+
+// Which side the higher of two white lights is on.
+pub type Lean = left | upright | right
+
+// What can be read from the dots without knowing how large or how far away the vessel is. That
+// leaves out their spacing, and where they are in the picture.
+pub data Pattern {
+  // From the highest down.
+  colors: List<Color>,
+  // Whether the lowest two are side by side, as sidelights are from dead ahead.
+  is_level_at_foot: Bool = false,
+  // Only for two white lights on their own, where nothing else tells which end is the bow.
+  lean: Lean? = none,
+}
+
+// This is given only the dots, so a pattern can't depend on anything that the student can't see.
+pub fn pattern_of(dots: [Dot]) -> Pattern {
+  claim result.colors == dots.map(dot => dot.color)
+
+  colors = dots.map(dot => dot.color)
+  if dots.size < 2 { return Pattern { colors } }
+  upper = dots[dots.size - 2]
+  lower = dots[dots.size - 1]
+  is_white_pair = dots.size == 2 and upper.color == :white and lower.color == :white
+  Pattern {
+    colors,
+    is_level_at_foot: upper.height == lower.height,
+    lean: if is_white_pair { lean_of(upper, lower) } else { none },
+  }
+}
+
+fn lean_of(upper: Dot, lower: Dot) -> Lean {
+  if upper.right < lower.right { return :left }
+  if upper.right > lower.right { :right } else { :upright }
+}
+
+pub fn Reading.pattern(self) -> Pattern { pattern_of(@dots()) }
+
+// Says the pattern as a lookout would call it out, such as "white over green".
+pub fn Pattern.words(self) -> Text {
+  if @colors.size == 1 { return "a lone {@colors[0].name} light" }
+  var words = ""
+  for i, color in @colors {
+    is_beside = @is_level_at_foot and i == @colors.size - 1
+    if i > 0 {
+      words.add(if is_beside { " beside " } else { " over " })
+    }
+
+    words.add(color.name)
+  }
+
+  match @lean {
+    some(:upright) => "{words}, in line"
+    some(side) => "{words}, higher on the {side.name}"
+    none => words
+  }
+}

@@ -1,0 +1,76 @@
+// Marks an answer. The student is judged only on what she could see, and never on which vessel
+// happened to be out there.
+import ./compass { Heading }
+import ./fleet { Vessel }
+import ./sighting { Pattern, Reading }
+
+pub type Verdict = fits | wrong_heading | wrong_type
+
+// The headings on which this vessel shows this pattern, clockwise from north.
+pub fn fitting_headings(vessel: Vessel, seen: Pattern) -> List<Heading> {
+  claim every heading: Heading {
+    result.has(heading) == (Reading { vessel, heading }.pattern() == seen)
+  }
+
+  // The list of headings leaves none out.
+  prove every heading: Heading { compass.headings[heading / compass.step] == heading }
+  compass.headings.filter(heading => Reading { vessel, heading }.pattern() == seen)
+}
+
+// This isn't told the true vessel or heading, so it can't favor them over another valid reading.
+pub fn mark(seen: Pattern, answer: Reading) -> Verdict {
+  claim (result == :fits) == (answer.pattern() == seen)
+
+  // She's told that the type is wrong only if it can't show those lights from any angle.
+  claim (result == :wrong_type)
+    == every heading: Heading { Reading { vessel: answer.vessel, heading }.pattern() != seen }
+
+  if answer.pattern() == seen { return :fits }
+  if fitting_headings(answer.vessel, seen).is_empty() { :wrong_type } else { :wrong_heading }
+}
+
+// An answer that would have put the same dots on the screen is never marked wrong.
+pub proof fn same_picture_is_accepted(truth: Reading, answer: Reading) {
+  claim if answer.dots() == truth.dots() { mark(truth.pattern(), answer) == :fits }
+}
+
+// An answer that would have shown other colors, or more or fewer lights, is never marked right.
+pub proof fn other_colors_are_refused(truth: Reading, answer: Reading) {
+  claim if mark(truth.pattern(), answer) == :fits {
+    answer.dots().map(dot => dot.color) == truth.dots().map(dot => dot.color)
+  }
+}
+
+// Any lone white light is as good as any other, wherever on the vessel it hangs.
+pub proof fn lone_white_lights_are_alike(truth: Reading, answer: Reading) {
+  require truth.dots().size == 1 and truth.dots()[0].color == :white
+  require answer.dots().size == 1 and answer.dots()[0].color == :white
+  claim mark(truth.pattern(), answer) == :fits
+}
+
+// A run of neighboring headings, clockwise from `first` to `last`. It may pass through north.
+pub data Span { first: Heading, last: Heading }
+
+pub fn Span.is_whole_compass(self) -> Bool { compass.turned(@last, 1) == @first }
+
+pub fn spans_of(headings: [Heading]) -> List<Span> {
+  if headings.size == compass.headings.size { return [Span { first: 0, last: 355 }] }
+  var spans = List<Span>()
+  for first in headings {
+    if headings.has(compass.turned(first, -1)) { continue }
+    var last = first
+    while headings.has(compass.turned(last, 1)) { last = compass.turned(last, 1) }
+    spans.push(Span { first, last })
+  }
+
+  spans
+}
+
+pub data Candidate { key vessel: Vessel, spans: List<Span> }
+
+// Every vessel that could be showing this pattern, with the headings on which it would.
+pub fn candidates(seen: Pattern) -> List<Candidate> {
+  Vessel.all
+    .map(vessel => Candidate { vessel, spans: spans_of(fitting_headings(vessel, seen)) })
+    .filter(candidate => not candidate.spans.is_empty())
+}

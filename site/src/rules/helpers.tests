@@ -1,6 +1,7 @@
-import ./compass
+import ./compass { Heading }
 import ./fleet { Vessel }
 import ./sighting { Reading }
+import ./troubles { Attempt }
 
 pub fn every_reading() -> List<Reading> {
   Vessel.all.flat_map(vessel => compass.headings.map(heading => Reading { vessel, heading }))
@@ -31,4 +32,11 @@ pub fn textbook_lights(reading: Reading) -> Text {
   }
 
   if lights.contains(" ") { lights } else { "a lone {lights} light" }
+}
+
+pub fn attempt(truth: Vessel, heading: Heading, answer: Vessel, guess: Heading) -> Attempt {
+  Attempt {
+    truth: Reading { vessel: truth, heading },
+    answer: Reading { vessel: answer, heading: guess },
+  }
 }

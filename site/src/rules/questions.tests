@@ -1,0 +1,55 @@
+import random
+import ./helpers { attempt, every_reading }
+
+fn throw(edit rng: random.Rng) -> Dice {
+  numbers = List.filled_by(6, _ => u16(rng.below(65_536)))
+  Dice {
+    review: numbers[0],
+    trouble: numbers[1],
+    reason: numbers[2],
+    vessel: numbers[3],
+    face: numbers[4],
+    heading: numbers[5],
+  }
+}
+
+fn questions_after(attempts: [Attempt], count: Size, last_seen: Pattern? = none) -> List<Question> {
+  var rng = random.new(7)
+  troubles = Troubles.after(attempts)
+  List.filled_by(count, _ => next(troubles, last_seen, List.filled_by(12, _ => throw(edit rng))))
+}
+
+test "with no mistakes, every vessel comes up on every heading" {
+  asked = questions_after([], 20_000)
+  expect asked.all(question => question.reason == :fresh)
+  expect Set.of(asked.map(question => question.truth)).size == every_reading().size
+}
+
+test "after a wrong type, questions cluster on that pattern and its lookalike" {
+  asked = questions_after([attempt(:trawler, 120, :pilot_boat, 120)], 1000)
+  near = asked.filter(it => 100 <= it.truth.heading <= 140)
+  expect 300 < near.count(it => it.truth.vessel == :trawler) < 400
+  expect 300 < near.count(it => it.truth.vessel == :pilot_boat) < 400
+  expect 280 < asked.count(it => it.reason == :fresh) < 390
+}
+
+test "after a wrong heading, other vessels come up at that angle too" {
+  asked =
+    questions_after([attempt(:ship, 180, :ship, 0)], 1000).filter(it => it.reason == :missed_angle)
+  expect 120 < asked.size < 220
+  expect asked.all(it => it.truth.heading == 180)
+  expect Set.of(asked.map(it => it.truth.vessel)).size == 6
+}
+
+test "the five newest troubles are reviewed, and an older one waits" {
+  misses = under_way.map(vessel => attempt(vessel, 90, :anchored_boat, 0))
+  asked = questions_after(misses, 500).filter(it => it.reason == :missed_pattern)
+  vessels = Set.of(asked.map(it => it.truth.vessel))
+  expect vessels.size == 5 and not vessels.has(:sailboat)
+}
+
+test "the lights that were just revealed aren't asked again at once" {
+  miss = attempt(:trawler, 120, :pilot_boat, 120)
+  seen = miss.truth.pattern()
+  expect questions_after([miss], 500, last_seen: seen).all(it => it.truth.pattern() != seen)
+}

@@ -51,9 +51,9 @@ fn Camera.shape_of(self, face: Face) -> Shape? {
   light = 0.5 + 0.5 * sun.dot(if is_turned_away { normal * -1.0 } else { normal })
   Shape {
     points: face.corners.map(corner => svg_point(@place(corner))).join(" "),
-    red: channel(face.paint.red * (0.38 + 0.7 * light)),
-    green: channel(face.paint.green * (0.42 + 0.58 * light)),
-    blue: channel(face.paint.blue * (0.62 + 0.3 * light)),
+    red: channel(face.paint.red * (0.44 + 0.66 * light)),
+    green: channel(face.paint.green * (0.48 + 0.56 * light)),
+    blue: channel(face.paint.blue * (0.66 + 0.3 * light)),
     outline: face.outline,
   }
 }

@@ -1,0 +1,59 @@
+fieldset {
+  min-width: 0;
+  margin: 0;
+  padding: 0;
+  border: 0;
+}
+
+.tiles {
+  display: grid;
+  grid-template-columns: repeat(4, minmax(0, 1fr));
+  gap: 6px;
+}
+
+label {
+  position: relative;
+  display: flex;
+  flex-direction: column;
+  align-items: center;
+  gap: 2px;
+  padding: 5px 2px;
+  border: 1px solid var(--line);
+  border-radius: 10px;
+  background: var(--tile);
+  font-size: 0.75rem;
+  font-weight: 500;
+  line-height: 1.25;
+  text-align: center;
+  transition: background 0.15s, border-color 0.15s;
+}
+
+label:hover { background: var(--tile-hover); }
+
+label:has(:checked) {
+  border-color: var(--brass);
+  background: var(--tile-hover);
+  box-shadow: 0 0 0 1px var(--brass);
+  color: var(--brass);
+}
+
+label:has(:focus-visible) {
+  outline: 2px solid var(--foreground);
+  outline-offset: 2px;
+}
+
+/* The radio button covers its tile unseen, and keeps its keys and its role. */
+input {
+  position: absolute;
+  inset: 0;
+  width: 100%;
+  height: 100%;
+  margin: 0;
+  opacity: 0;
+  cursor: pointer;
+}
+
+svg {
+  width: 100%;
+  max-width: 92px;
+}

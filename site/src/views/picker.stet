@@ -1,0 +1,31 @@
+import ../models/camera { Camera }
+import ../models/shipyard
+import ../rules/fleet { Vessel }
+import ./model_view { Shapes }
+
+// A tile for each vessel, of which one can be chosen.
+pub view VesselPicker(legend: Str, chosen: Vessel?, on.choose: Vessel) {
+  <fieldset>
+    <legend>{legend}</legend>
+    <div class="tiles">
+      for vessel in Vessel.all {
+        <label title={vessel.activity}>
+          <input
+            type="radio"
+            name="vessel"
+            checked={chosen == vessel}
+            on.change={on.choose(vessel)}
+          />
+          <Portrait vessel={vessel}/>
+          {vessel.label}
+        </label>
+      }
+    </div>
+  </fieldset>
+}
+
+view Portrait(vessel: Vessel) {
+  <svg viewBox="-130 -152 260 168" aria-hidden="true">
+    <Shapes shapes={Camera { heading: 112.0, tilt: 8.0 }.shapes(shipyard.model_of(vessel))}/>
+  </svg>
+}

@@ -11,10 +11,124 @@
   --card: #101b2c;
   --popover: #101b2c;
   --night: #020409;
-  --tile: #2a4060;
-  --tile-hover: #38547c;
+  --tile: #16243a;
+  --tile-hover: #223858;
   --line: #263853;
   --brass: #f0c36d;
   --right: #7fe0b4;
   --wrong: #ffa08c;
+}
+
+.lamp-white { --lamp: #fffaf0; }
+.lamp-red { --lamp: #ff3b30; }
+.lamp-green { --lamp: #1ff08c; }
+
+.page {
+  display: flex;
+  flex-direction: column;
+  min-height: 100dvh;
+}
+
+.masthead {
+  display: flex;
+  flex-wrap: wrap;
+  align-items: center;
+  gap: 4px 28px;
+  min-height: 56px;
+  padding: 0 20px;
+}
+
+.masthead h1 {
+  font-size: 1.35rem;
+  letter-spacing: 0;
+}
+
+.masthead em {
+  color: var(--brass);
+  font-weight: 400;
+}
+
+.page > main {
+  display: grid;
+  flex: 1;
+}
+
+/* A window onto the sea, with the controls beside it. */
+.bridge {
+  display: grid;
+  grid-template-columns: minmax(0, 1fr) clamp(380px, 32vw, 480px);
+  gap: 20px;
+  padding: 0 20px 20px;
+}
+
+.window {
+  position: sticky;
+  top: 12px;
+  height: calc(100dvh - 76px);
+  overflow: hidden;
+  border: 1px solid var(--line);
+  border-radius: 16px;
+}
+
+.window-top {
+  position: absolute;
+  inset: 14px 18px auto;
+  display: flex;
+  align-items: center;
+  justify-content: space-between;
+  gap: 12px;
+}
+
+.caption {
+  position: absolute;
+  inset: auto 16px 18px;
+  color: #d5deec;
+  font: italic 1.15rem/1.3 var(--font-heading);
+  text-align: center;
+}
+
+.toggle {
+  display: flex;
+  align-items: center;
+  gap: 8px;
+  font-size: 0.85rem;
+}
+
+.console {
+  display: flex;
+  flex-direction: column;
+  gap: 14px;
+  min-width: 0;
+}
+
+.console :is(legend, .prompt) {
+  margin-bottom: 8px;
+  padding: 0;
+  font: 600 1.15rem/1.3 var(--font-heading);
+}
+
+@media (max-width: 760px) {
+  .masthead { padding: 8px 12px; }
+  .masthead h1 { font-size: 1.15rem; }
+
+  .bridge {
+    grid-template-columns: minmax(0, 1fr);
+    align-content: start;
+    gap: 12px;
+    padding: 0 12px 16px;
+  }
+
+  /* The lights stay in sight while she scrolls down to answer. */
+  .window {
+    top: 0;
+    z-index: 1;
+    height: 34dvh;
+  }
+
+  .window-top { inset: 8px 12px auto; }
+
+  .caption {
+    bottom: 6px;
+    font-size: 0.9rem;
+  }
 }

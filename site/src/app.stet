@@ -1,11 +1,12 @@
-import ./rules/fleet { Vessel }
-import ./views/picker { VesselPicker }
+import ./views/lights { Glows }
+import ./views/study { Study }
 
 view Page() {
-  var vessel = Vessel.motorboat
-
-  <main class="dark">
-    <h1>"Boat Lights After Dark"</h1>
-    <VesselPicker legend="The fleet" chosen={@vessel} on.choose={@vessel = value}/>
-  </main>
+  <div class="page dark">
+    <header class="masthead">
+      <h1>"Boat Lights " <em>"After Dark"</em></h1>
+    </header>
+    <main><Study/></main>
+    <Glows/>
+  </div>
 }

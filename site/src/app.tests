@@ -1,4 +1,4 @@
-import test_tabs { open_tab }
+import test_tabs { css, open_tab }
 
 with test_tabs
 
@@ -7,4 +7,12 @@ test "one vessel is chosen at a time" {
   expect tab.is_checked("Motorboat")
   tab.click("Trawler")
   expect tab.is_checked("Trawler") and not tab.is_checked("Motorboat")
+}
+
+test "without daylight there's nothing to see but the lamps" {
+  tab = open_tab("/")
+  expect tab.count(css(".sea .hull")) == 1
+  tab.click("Daylight")
+  expect tab.count(css(".sea .lamp")) == 2
+  expect tab.count(css(".sea *:not(.world, .lamp, .lamp *)")) == 0
 }

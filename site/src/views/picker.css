@@ -16,8 +16,9 @@ label {
   display: flex;
   flex-direction: column;
   align-items: center;
-  gap: 2px;
-  padding: 5px 2px;
+  gap: 4px;
+  padding-bottom: 4px;
+  overflow: hidden;
   border: 1px solid var(--line);
   border-radius: 10px;
   background: var(--tile);
@@ -55,5 +56,6 @@ input {
 
 svg {
   width: 100%;
-  max-width: 92px;
+  max-height: 76px;
+  background: linear-gradient(#2e3d6e, #8b8fb8 88%, #3d5080 88%);
 }

@@ -25,7 +25,7 @@ pub view VesselPicker(legend: Str, chosen: Vessel?, on.choose: Vessel) {
 }
 
 view Portrait(vessel: Vessel) {
-  <svg viewBox="-130 -152 260 168" aria-hidden="true">
+  <svg viewBox="-134 -156 268 176" aria-hidden="true">
     <Shapes shapes={Camera { heading: 112.0, tilt: 8.0 }.shapes(shipyard.model_of(vessel))}/>
   </svg>
 }

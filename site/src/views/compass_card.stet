@@ -1,0 +1,70 @@
+// A model on a compass card, with the viewer at the near edge.
+import ../dial
+import ../models/camera { Camera }
+import ../models/shipyard
+import ../models/solids
+import ../models/yachts
+import ../rules/compass { Heading }
+import ../rules/fleet { Vessel }
+import ../rules/lamps { Lamp }
+import ./model_view { Shapes }
+
+// The children are drawn flat on the card, as if from above, with north up.
+pub view CompassCard(
+  vessel: Vessel?,
+  heading: Heading,
+  is_lit: Bool,
+  children: view() = view() {},
+) {
+  live model = if vessel is some(named) { shipyard.model_of(named) } else { yachts.bare_hull() }
+  live lamps = if is_lit and vessel is some(named) { named.lamps() } else { List<Lamp>() }
+  live viewpoint = Camera { heading: F64(heading), tilt: dial.tilt }
+
+  <svg viewBox="{dial.left} {dial.top} {dial.width} {dial.height}" aria-hidden="true">
+    <g transform="scale(1 {dial.squash()})">
+      <Card/>
+      children()
+      <g class="bow" transform="rotate({heading})">
+        <Arcs lamps={@lamps} heading={heading}/>
+        <path class="course" d="M 0 0 V {-dial.radius}"/>
+        <path class="arrow" d="M 0 {-dial.radius - 26.0} l 15 32 l -15 -8 l -15 8 Z"/>
+      </g>
+    </g>
+    <Shapes shapes={@viewpoint.shapes(@model)}/>
+    for i, lamp in @lamps.filter(it => it.is_seen(heading)) key i {
+      (x, y) = @viewpoint.place(solids.at(F64(lamp.forward), F64(lamp.starboard), F64(lamp.height)))
+      <circle class="model-lamp lamp-{lamp.color.name}" cx={x} cy={y} r="3.6"/>
+    }
+    <text class="you" y="134">"▲ YOU"</text>
+  </svg>
+}
+
+view Card() {
+  <circle class="edge" cy="12" r={dial.radius}/>
+  <circle class="face" r={dial.radius}/>
+  for degrees in 0..360 by 15 {
+    length = if degrees % 45 == 0 { 13.0 } else { 6.0 }
+    <path class="tick" d="M 0 {-dial.radius} v {length}" transform="rotate({degrees})"/>
+  }
+  <path class="line-of-sight" d="M 0 0 V {dial.radius}"/>
+}
+
+// The sidelights and the sternlight share out the card, and the lamps above them are rings on it.
+view Arcs(lamps: List<Lamp>, heading: Heading) {
+  for i, lamp in lamps key i {
+    (start, sweep) = (F64(lamp.arc.start) / 10.0, F64(lamp.arc.width) / 10.0)
+    is_aloft = lamp.arc is :masthead | :all_round
+    <path
+      class="arc lamp-{lamp.color.name}"
+      class.ring={is_aloft}
+      class.seen={lamp.is_seen(heading)}
+      d={
+        if is_aloft {
+          dial.arc(start, sweep, 142.0 - 8.0 * F64(i))
+        } else {
+          dial.wedge(start, sweep, 126.0)
+        }
+      }
+    />
+  }
+}

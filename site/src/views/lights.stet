@@ -1,0 +1,35 @@
+// Draws the dots that the rules give. Every lamp has the same size and brightness, so that nothing
+// but its color and place says what it is.
+import ../rules/lamps { Color }
+import ../rules/sighting { Dot }
+
+pub fn x_of(dot: Dot) -> F64 { F64(dot.right) / 1000.0 }
+pub fn y_of(dot: Dot) -> F64 { -F64(dot.height) }
+
+// The middle of the box that holds the dots, of which there's always at least one.
+pub fn middle_of(dots: [Dot]) -> (F64, F64) { (midway(dots.map(x_of)), midway(dots.map(y_of))) }
+
+fn midway(places: [F64]) -> F64 { ((places.min() else 0.0) + (places.max() else 0.0)) / 2.0 }
+
+pub view Lights(dots: List<Dot>) {
+  for i, dot in dots key i {
+    <g class="lamp lamp-{dot.color.name}" transform="translate({x_of(dot)} {y_of(dot)})">
+      <circle class="halo" r="15"/>
+      <circle class="bulb" r="2.5"/>
+    </g>
+  }
+}
+
+// The page draws this once, and every lamp refers to it.
+pub view Glows() {
+  <svg class="glows" aria-hidden="true">
+    for color in Color.all {
+      <radialGradient id="glow-{color.name}" class="lamp-{color.name}">
+        <stop offset="0.14" stop-opacity="0.7"/>
+        <stop offset="0.32" stop-opacity="0.25"/>
+        <stop offset="0.6" stop-opacity="0.07"/>
+        <stop offset="1" stop-opacity="0"/>
+      </radialGradient>
+    }
+  </svg>
+}

@@ -1,0 +1,33 @@
+/* The drawing has to fill this exactly, since the pointer is measured against it. */
+[role="slider"] {
+  width: min(100%, 52dvh);
+  margin-inline: auto;
+  border-radius: 16px;
+  cursor: grab;
+  touch-action: none;
+}
+
+.held { cursor: grabbing; }
+
+.helm {
+  display: flex;
+  align-items: center;
+  justify-content: space-between;
+}
+
+.helm button { touch-action: manipulation; }
+
+.readout {
+  color: var(--muted-foreground);
+  text-align: center;
+}
+
+.readout b {
+  color: var(--brass);
+  font-variant-numeric: tabular-nums;
+}
+
+@media (max-width: 760px) {
+  [role="slider"] { width: min(76%, 52dvh); }
+  .readout { font-size: 0.85rem; }
+}

@@ -23,6 +23,11 @@
 .lamp-red { --lamp: #ff3b30; }
 .lamp-green { --lamp: #1ff08c; }
 
+.right { color: var(--right); }
+.wrong { color: var(--wrong); }
+
+.page :where(h1, h2, h3, p, figure) { margin: 0; }
+
 .page {
   display: flex;
   flex-direction: column;
@@ -48,9 +53,19 @@
   font-weight: 400;
 }
 
-.page > main {
+.page > main,
+.page [role="tabpanel"] {
   display: grid;
   flex: 1;
+  grid-template-columns: minmax(0, 1fr);
+  margin: 0;
+  padding: 0;
+}
+
+.masthead [role="tablist"] {
+  margin: 0;
+  border: 0;
+  box-shadow: none;
 }
 
 /* A window onto the sea, with the controls beside it. */
@@ -106,6 +121,24 @@
   padding: 0;
   font: 600 1.15rem/1.3 var(--font-heading);
 }
+
+/* The way on is always in reach, however short the window. */
+.onward {
+  position: sticky;
+  bottom: 0;
+  display: flex;
+  gap: 8px;
+  margin-block: auto -10px;
+  padding-block: 10px;
+  background: var(--background);
+}
+
+.onward button {
+  min-height: 46px;
+  font-size: 0.95rem;
+}
+
+.onward .primary { flex: 1; }
 
 @media (max-width: 760px) {
   .masthead { padding: 8px 12px; }

@@ -1,12 +1,34 @@
+import site
+import widgets/tabs
+import ./screens { Screen }
 import ./views/lights { Glows }
+import ./views/lookout { Lookout }
 import ./views/study { Study }
+
+const config = site.Config { base: "./" }
 
 view Page() {
   <div class="page dark">
     <header class="masthead">
       <h1>"Boat Lights " <em>"After Dark"</em></h1>
+      <tabs.Tabs
+        id="screens"
+        aria-label="Screens"
+        items={Screen.all}
+        selected={screens.current}
+        on.select={screens.show(value)}
+      >
+        view label(screen) { {screen.label} }
+      </tabs.Tabs>
     </header>
-    <main><Study/></main>
+    <main>
+      <tabs.Panel id="screens">
+        match screens.current {
+          :drill => <Lookout/>
+          :study => <Study/>
+        }
+      </tabs.Panel>
+    </main>
     <Glows/>
   </div>
 }

@@ -1,5 +1,6 @@
 // How the page says things.
 import ./rules/compass { Heading }
+import ./rules/troubles { Attempt }
 
 pub fn degrees(heading: Heading) -> Text { "{heading.zero_pad(3)}°" }
 
@@ -16,3 +17,12 @@ pub table pointing(heading: Int) -> Str {
 }
 
 pub fn heading_in_full(heading: Heading) -> Text { "{degrees(heading)}, {pointing(heading)}" }
+
+pub fn headline(attempt: Attempt) -> Str {
+  match attempt.verdict() {
+    :fits if attempt.answer.vessel == attempt.truth.vessel => "Well read"
+    :fits => "That fits too"
+    :wrong_heading => "Not on that heading"
+    :wrong_type => "Not that type"
+  }
+}

@@ -1,9 +1,7 @@
-import test_tabs { BrowserTab, css, open_tab }
-import ../helpers { heading_shown, model }
+import test_tabs { BrowserTab, css }
+import ../helpers { heading_shown, model, open_study }
 
 with test_tabs
-
-fn open_study() -> BrowserTab { open_tab("/") }
 
 // Where a compass point is on the rim of the card, in pixels.
 fn rim(tab: BrowserTab, east: F64, north: F64) -> (F64, F64) {

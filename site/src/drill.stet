@@ -1,0 +1,52 @@
+// The state of the drill: the watch that's under way, and the answer that she's putting together.
+import ./rules/compass { Heading }
+import ./rules/fleet { Vessel }
+import ./rules/questions { Dice, Question }
+import ./rules/sighting { Pattern, Reading }
+import ./rules/watch { Watch }
+import ./saved
+
+// A newcomer starts with lights that have something to read in them, and not with a single dot.
+const opening = Question { truth: Reading { vessel: :ship, heading: 130 } }
+
+// This many throws make it all but certain that one of them has new lights.
+const throw_count = 24
+
+pub var current = Watch(if saved.attempts.is_empty() { opening } else { next_question(none) })
+pub var vessel: Vessel? = none
+pub var heading: Heading = 0
+
+pub fn name(chosen: Vessel) { @vessel = chosen }
+pub fn turn(chosen: Heading) { @heading = chosen }
+
+pub fn call_dawn() {
+  named = @vessel else return
+  attempt = @current.answer(Reading { vessel: named, heading: @heading }) else return
+  saved.record(attempt)
+  settle()
+}
+
+pub fn move_on() {
+  if settle.running or @current.stage == :night { return }
+  @current.move_on(next_question(@current.question.truth.pattern()))
+  @vessel = none
+  @heading = 0
+  settle()
+}
+
+// Each stage's button appears where the last one was, so a double click would skip a stage.
+action settle() {
+  restart if running
+
+  await sleep(400ms)
+}
+
+fn next_question(last_seen: Pattern?) -> Question {
+  questions.next(saved.open_troubles, last_seen, List.filled_by(throw_count, _ => throw_dice()))
+}
+
+fn throw_dice() -> Dice {
+  Dice { review: die(), trouble: die(), reason: die(), vessel: die(), face: die(), heading: die() }
+}
+
+fn die() -> u16 { u16(Random.below(65_536)) }

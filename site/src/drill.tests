@@ -1,0 +1,64 @@
+import test_tabs { css, open_tab }
+import ./helpers { answer, go_on, heading_shown, lights_in_the_dark, turn_to, verdict }
+
+with test_tabs
+
+// The first question is a ship on a heading of 130°.
+test "the night shows only the dots, and dawn reveals the hull" {
+  tab = open_tab("/")
+  expect lights_in_the_dark(tab) == "white over white over green"
+  expect tab.count(css(".sea .lamp-white")) == 2 and tab.count(css(".sea .lamp-green")) == 1
+  expect tab.count(css(".sea *:not(.world, .lamp, .lamp *)")) == 0
+  answer(tab, "Ship", 130)
+  expect verdict(tab) == "Well read"
+  expect tab.count(css(".sea .hull polygon")) > 20
+}
+
+test "the model keeps its lamps dark, and needs a type before dawn can come" {
+  tab = open_tab("/")
+  expect tab.is_disabled("Name a type first")
+  tab.click("Ship")
+  expect tab.is_enabled("Bring the dawn")
+  expect tab.count(css(".model-lamp, .arc")) == 0
+}
+
+test "a heading is accepted up to each edge of the arc, and no further" {
+  for (heading, expected) in [
+    (65, "Not on that heading"),
+    (70, "Well read"),
+    (175, "Well read"),
+    (180, "Not on that heading"),
+  ] {
+    tab = open_tab("/", browser: "for {heading}")
+    answer(tab, "Ship", heading)
+    expect verdict(tab) == expected
+  }
+}
+
+test "a double click neither answers twice nor skips the dawn" {
+  tab = open_tab("/")
+  tab.click("Motorboat")
+  tab.click("Bring the dawn")
+  tab.click("Next sighting")
+  expect verdict(tab) == "Not that type"
+  expect tab.count(css(".bells .wrong")) == 1 and tab.count(css(".bells .right")) == 0
+}
+
+test "the next question starts in the dark, with other lights and a blank answer" {
+  tab = open_tab("/")
+  answer(tab, "Trawler", 90)
+  go_on(tab)
+  expect tab.is_visible("Sighting 2 of 8")
+  expect lights_in_the_dark(tab) != "white over white over green"
+  expect not tab.is_checked("Trawler") and heading_shown(tab) == "000°"
+}
+
+test "a half-made answer survives a look at the fleet" {
+  tab = open_tab("/")
+  tab.click("Ship")
+  turn_to(tab, 100)
+  tab.click("Study the fleet")
+  tab.click("Trawler")
+  tab.click("Drill")
+  expect tab.is_checked("Ship") and heading_shown(tab) == "100°"
+}

@@ -1,0 +1,28 @@
+.bell-count {
+  color: #b9c7de;
+  font-size: 0.8rem;
+  letter-spacing: 0.06em;
+  text-transform: uppercase;
+}
+
+/* These are dim squares, so that they can't be taken for lamps. */
+.bells {
+  display: flex;
+  gap: 4px;
+  margin: 0;
+  padding: 0;
+  list-style: none;
+}
+
+.bells li {
+  display: grid;
+  place-items: center;
+  width: 20px;
+  height: 20px;
+  margin: 0;
+  border: 1px solid #ffffff26;
+  border-radius: 4px;
+  font-size: 0.75rem;
+}
+
+.bells .now { border-color: #ffffff99; }

@@ -96,7 +96,9 @@
 
 .caption {
   position: absolute;
-  inset: auto 16px 18px;
+  inset: auto 0 0;
+  padding: 28px 16px 18px;
+  background: linear-gradient(transparent, #020409b0);
   color: #d5deec;
   font: italic 1.15rem/1.3 var(--font-heading);
   text-align: center;
@@ -161,7 +163,44 @@
   .window-top { inset: 8px 12px auto; }
 
   .caption {
-    bottom: 6px;
+    padding: 12px 8px 6px;
     font-size: 0.9rem;
   }
 }
+
+.pair {
+  display: grid;
+  grid-template-columns: repeat(2, minmax(0, 1fr));
+  gap: 10px;
+}
+
+.reminder {
+  padding-left: 12px;
+  border-left: 2px solid var(--brass);
+  font: italic 1rem/1.35 var(--font-heading);
+}
+
+.page h3 {
+  margin-bottom: 4px;
+  color: var(--muted-foreground);
+  font: 600 0.85rem/1.4 var(--font-sans);
+}
+
+/* Rows that have a name on the left and its value on the right. */
+.facts {
+  margin: 0;
+  padding: 0;
+  font-size: 0.85rem;
+  list-style: none;
+}
+
+.facts li {
+  display: flex;
+  align-items: center;
+  gap: 8px;
+  margin: 0;
+  padding: 3px 0;
+  border-top: 1px solid var(--line);
+}
+
+.facts li > :last-child { margin-left: auto; }

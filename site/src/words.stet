@@ -1,5 +1,9 @@
 // How the page says things.
 import ./rules/compass { Heading }
+import ./rules/fleet { Vessel }
+import ./rules/marking { Span }
+import ./rules/questions { Reason }
+import ./rules/sighting { Reading }
 import ./rules/troubles { Attempt }
 
 pub fn degrees(heading: Heading) -> Text { "{heading.zero_pad(3)}°" }
@@ -25,4 +29,68 @@ pub fn headline(attempt: Attempt) -> Str {
     :wrong_heading => "Not on that heading"
     :wrong_type => "Not that type"
   }
+}
+
+pub fn a_vessel(vessel: Vessel) -> Text {
+  article = if vessel.is_anchored() { "an" } else { "a" }
+  "{article} {vessel.label.lower_ascii()}"
+}
+
+pub fn vessel_on_heading(reading: Reading) -> Text {
+  "{a_vessel(reading.vessel)} on {degrees(reading.heading)}"
+}
+
+pub fn explanation(attempt: Attempt) -> Text {
+  truth = "She was {vessel_on_heading(attempt.truth)}"
+  match attempt.verdict() {
+    :fits if attempt.answer == attempt.truth => "{truth}, just as you said."
+    :fits => "{truth}. You said {vessel_on_heading(attempt.answer)}, which shows the same pattern."
+    :wrong_heading => "{truth}. Your {attempt.answer.vessel.label.lower_ascii()} can show that pattern, but not on {degrees(attempt.answer.heading)}."
+    :wrong_type =>
+      "{truth}. You said {a_vessel(attempt.answer.vessel)}, which never shows that pattern."
+  }
+}
+
+pub fn spans(runs: [Span]) -> Text { runs.map(span).join(" or ") }
+
+fn span(run: Span) -> Text {
+  if run.is_whole_compass() { return "any heading" }
+  if run.first == run.last { return degrees(run.first) }
+  through = if run.first > run.last { " through north" } else { "" }
+  "{degrees(run.first)}{through} to {degrees(run.last)}"
+}
+
+pub table why_asked(reason: Reason) -> Str? {
+  :fresh          => none
+  :missed_pattern => "This came back because you misread its pattern."
+  :lookalike      => "This came up because you took other lights for it."
+  :missed_angle   => "This came up because you misjudged its angle."
+}
+
+pub table reminder(vessel: Vessel) -> Str {
+  :sailboat      => "A sidelight with nothing above it means sail. Only an engine earns a masthead light."
+  :schooner      => "Red over green, sailing machine. Any sailing vessel may add this pair, but here only the schooner does."
+  :motorboat     => "One white light over a sidelight means power. From astern, only her sternlight shows."
+  :ship          => "Two masthead lights mean a big ship. The lower one is forward, so it points the way she's going."
+  :trawler       => "Green over white, trawling at night. The lowest light tells you her heading."
+  :pilot_boat    => "White over red, pilot ahead. The lowest light tells you her heading."
+  :anchored_boat => "One white light, the same from all sides. It could as well be a sternlight, so keep clear."
+  :anchored_ship => "Two white lights and no sidelights. The higher one is at her bow."
+}
+
+// The one thing to remember from a sighting.
+pub fn lesson(attempt: Attempt) -> Str {
+  is_only_the_angle = attempt.verdict() == :wrong_heading and attempt.is_angle_missed()
+  if is_only_the_angle {
+    angle_reminder(attempt.truth.heading)
+  } else {
+    reminder(attempt.truth.vessel)
+  }
+}
+
+table angle_reminder(heading: Int) -> Str {
+  68..=179  => "A green sidelight is her starboard side, so she's moving to your right."
+  180       => "Green and red side by side mean that she's coming straight at you."
+  181..=292 => "A red sidelight is her port side, so she's moving to your left."
+  else      => "With no sidelight showing, you're behind her. The lowest white light is on her stern."
 }

@@ -1,19 +1,71 @@
 // What the student is told at dawn.
+import icons { Icon }
+import ../dial
 import ../drill
+import ../rules/compass
+import ../rules/marking
 import ../rules/troubles { Attempt }
+import ../rules/watch
 import ../words
+import ./compass_card { CompassCard }
+import ./lights { Swatch }
+import ./study
 
 pub view Debrief(attempt: Attempt) {
-  <section class="console">
-    <header id="verdict">
+  <div class="console debrief">
+    <div id="verdict">
       <h2 class={if attempt.is_right() { "right" } else { "wrong" }}>
         {words.headline(attempt)}
       </h2>
-    </header>
+      <p>{words.explanation(attempt)}</p>
+      if words.why_asked(drill.current.question.reason) is some(why) {
+        <p class="why muted">{why}</p>
+      }
+    </div>
+    if not attempt.is_right() {
+      <div class="pair">
+        <Swatch title="You saw" reading={attempt.truth}/>
+        <Swatch title="Your answer would show" reading={attempt.answer}/>
+      </div>
+    }
+    <FittingHeadings attempt={attempt}/>
+    <div>
+      <h3>"Every reading that fits"</h3>
+      <ul class="facts">
+        for candidate in marking.candidates(attempt.truth.pattern()) {
+          <li><b>{candidate.vessel.label}</b>" "<span>{words.spans(candidate.spans)}</span></li>
+        }
+      </ul>
+    </div>
+    <p class="reminder">{words.lesson(attempt)}</p>
     <div class="onward">
+      <button on.click={study.look_over(attempt.truth)}>"Look her over"</button>
       <button class="primary" autofocus aria-describedby="verdict" on.click={drill.move_on()}>
-        "Next sighting"
+        if drill.current.bell() < watch.length { "Next sighting" } else { "End the watch" }
+        <Icon name={icons.moon}/>
       </button>
     </div>
-  </section>
+  </div>
+}
+
+// Lights her own model, inside a band of the headings on which it fits. If no heading would do,
+// the true vessel takes its place.
+view FittingHeadings(attempt: Attempt) {
+  live is_own_model = attempt.verdict() != :wrong_type
+  live shown = if @is_own_model { attempt.answer } else { attempt.truth }
+  live spans = marking.spans_of(marking.fitting_headings(@shown.vessel, attempt.truth.pattern()))
+
+  <figure class="fitting" class.small={not attempt.is_right()}>
+    <CompassCard vessel={@shown.vessel} heading={@shown.heading} is_lit={true}>
+      for span in @spans key span.first {
+        sweep = (span.last - span.first).floor_mod(360) + compass.step
+        start = F64(span.first) - F64(compass.step) / 2.0
+        <path class="band" d={dial.arc(start, F64(sweep), dial.radius + 9.0)}/>
+      }
+    </CompassCard>
+    <figcaption>
+      if @is_own_model { "Your model." } else { "The real vessel." }
+      " She fits wherever her arrow is on the blue band."
+    </figcaption>
+  </figure>
 }

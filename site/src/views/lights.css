@@ -12,3 +12,25 @@ stop { stop-color: var(--lamp); }
   width: 0;
   height: 0;
 }
+
+.swatch svg {
+  display: block;
+  width: 100%;
+  height: 92px;
+  border-radius: 10px;
+  background: var(--night);
+}
+
+/* The picture is small, so its lamps are drawn larger. */
+.swatch .bulb { scale: 2; }
+
+figcaption {
+  margin-top: 4px;
+  font-size: 0.85rem;
+  line-height: 1.3;
+}
+
+figcaption small {
+  display: block;
+  color: var(--muted-foreground);
+}

@@ -1,7 +1,7 @@
 // Draws the dots that the rules give. Every lamp has the same size and brightness, so that nothing
 // but its color and place says what it is.
 import ../rules/lamps { Color }
-import ../rules/sighting { Dot }
+import ../rules/sighting { Dot, Reading }
 
 pub fn x_of(dot: Dot) -> F64 { F64(dot.right) / 1000.0 }
 pub fn y_of(dot: Dot) -> F64 { -F64(dot.height) }
@@ -32,4 +32,17 @@ pub view Glows() {
       </radialGradient>
     }
   </svg>
+}
+
+// A small picture of some lights, with the words for them.
+pub view Swatch(title: Str, reading: Reading) {
+  live dots = reading.dots()
+  live middle = middle_of(@dots)
+
+  <figure class="swatch">
+    <svg viewBox="{@middle.0 - 125.0} {@middle.1 - 72.0} 250 144" aria-hidden="true">
+      <Lights dots={@dots}/>
+    </svg>
+    <figcaption><small>{title}</small>" "{reading.pattern().words()}</figcaption>
+  </figure>
 }

@@ -26,3 +26,5 @@
 }
 
 .bells .now { border-color: #ffffff99; }
+
+.hint { margin-block: -6px 16px; }

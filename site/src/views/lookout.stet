@@ -2,6 +2,7 @@
 import icons { Icon }
 import ../drill
 import ../rules/watch
+import ../words
 import ./debrief { Debrief }
 import ./picker { VesselPicker }
 import ./sea { Sea }
@@ -16,6 +17,9 @@ pub view Lookout() {
       <div class="window-top"><Bells/></div>
       if @is_night {
         <p class="caption">"Lights to the north. What is she, and which way is she heading?"</p>
+      } else {
+        truth = drill.current.question.truth
+        <p class="caption">"{truth.vessel.label}, {words.pointing(truth.heading)}"</p>
       }
     </div>
     match drill.current.stage {
@@ -46,6 +50,7 @@ view AnswerForm() {
     <VesselPicker legend="Name her type" chosen={drill.vessel} on.choose={drill.name(value)}/>
     <div>
       <h2 class="prompt">"Turn the model to her heading"</h2>
+      <p class="hint muted">"Drag it round. Any reading that fits the lights counts."</p>
       <Turntable
         vessel={drill.vessel}
         heading={drill.heading}

@@ -1,5 +1,5 @@
 import test_tabs { css }
-import ../helpers { open_study }
+import ../helpers { model, open_study }
 
 with test_tabs
 
@@ -16,4 +16,18 @@ test "without daylight there's nothing to see but the lamps" {
   tab.click("Daylight")
   expect tab.count(css(".sea .lamp")) == 2
   expect tab.count(css(".sea *:not(.world, .lamp, .lamp *)")) == 0
+}
+
+test "the list of lamps says which are in sight as the vessel turns" {
+  tab = open_study()
+  expect tab.texts(css(".facts li")) == [
+    "Masthead light, white, 225° in sight",
+    "Starboard sidelight, green, 112.5° in sight",
+    "Port sidelight, red, 112.5° hidden",
+    "Sternlight, white, 135° hidden",
+  ]
+
+  for _ in 0..2 { tab.press_in(model, "shift+left") }
+  expect tab.texts(css(".facts li > :last-child")) == ["hidden", "hidden", "hidden", "in sight"]
+  expect tab.is_visible("You see a lone white light.")
 }

@@ -1,6 +1,6 @@
 /* The drawing has to fill this exactly, since the pointer is measured against it. */
 [role="slider"] {
-  width: min(100%, 52dvh);
+  width: min(100%, var(--card-width, 52dvh));
   margin-inline: auto;
   border-radius: 16px;
   cursor: grab;

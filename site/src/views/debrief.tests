@@ -1,0 +1,62 @@
+import test_tabs { BrowserTab, css, open_tab }
+import ../helpers { answer, go_on, heading_shown, lights_in_the_dark, verdict }
+
+with test_tabs
+
+fn explanation(tab: BrowserTab) -> Text { tab.texts(css("#verdict p"))[0] }
+
+test "a wrong heading is shown beside the truth, with the headings that would have done" {
+  tab = open_tab("/")
+  answer(tab, "Ship", 270)
+  expect explanation(tab)
+    == "She was a ship on 130°. Your ship can show that pattern, but not on 270°."
+  expect tab.is_visible("A green sidelight is her starboard side, so she's moving to your right.")
+  expect tab.texts(css(".swatch figcaption"))
+    == ["You saw white over white over green", "Your answer would show white over white over red"]
+  expect tab.texts(css(".facts li")) == ["Ship 070° to 175°"]
+  expect tab.attribute(css(".bow"), "transform") == "rotate(270)"
+
+  // The band runs from 67.5° to 177.5°, at a radius of 169.
+  band = tab.attribute(css(".band"), "d") else ""
+  expect band.starts_with("M 156.1 -64.7 ") and band.ends_with(" 7.4 168.8")
+}
+
+test "after a wrong type, the real vessel is shown, and she can be looked over" {
+  tab = open_tab("/")
+  answer(tab, "Anchored ship", 270)
+  expect explanation(tab)
+    == "She was a ship on 130°. You said an anchored ship, which never shows that pattern."
+  expect tab.attribute(css(".bow"), "transform") == "rotate(130)"
+  tab.click("Look her over")
+  expect tab.is_checked("Ship") and heading_shown(tab) == "130°"
+  tab.click("Drill")
+  expect verdict(tab) == "Not that type"
+}
+
+// Misses the first question with an answer that the drill will bring back as a lookalike.
+fn find_lone_white_light() -> BrowserTab {
+  tab = open_tab("/")
+  for _ in 0..30 {
+    if tab.is_visible("Stand another watch") { go_on(tab) }
+    if lights_in_the_dark(tab) == "a lone white light" { return tab }
+    answer(tab, "Anchored boat", 0)
+    go_on(tab)
+  }
+
+  panic("no lone white light came up")
+}
+
+test "any valid reading of a lone white light is accepted" {
+  reading = each(("Sailboat", 65), ("Motorboat", 295), ("Ship", 0), ("Anchored boat", 180))
+  tab = find_lone_white_light()
+  misses = tab.count(css(".bells .wrong"))
+  answer(tab, reading.0, reading.1)
+  expect verdict(tab) == if reading.0 == "Anchored boat" { "Well read" } else { "That fits too" }
+  expect tab.count(css(".bells .wrong")) == misses and tab.count(css(".bells .right")) == 1
+  expect tab.texts(css(".facts li")) == [
+    "Sailboat 295° through north to 065°",
+    "Motorboat 295° through north to 065°",
+    "Ship 295° through north to 065°",
+    "Anchored boat any heading",
+  ]
+}

@@ -68,6 +68,18 @@
   box-shadow: none;
 }
 
+/* A screen that's read from top to bottom. */
+.report {
+  display: flex;
+  flex-direction: column;
+  gap: 24px;
+  width: min(100%, 1160px);
+  margin-inline: auto;
+  padding: 12px 20px 20px;
+}
+
+.report h2 { font: 600 1.3rem/1.3 var(--font-heading); }
+
 /* A window onto the sea, with the controls beside it. */
 .bridge {
   display: grid;
@@ -204,3 +216,10 @@
 }
 
 .facts li > :last-child { margin-left: auto; }
+
+/* A gradient stops working in an element that has `display: none`. */
+.gradients {
+  position: absolute;
+  width: 0;
+  height: 0;
+}

@@ -3,6 +3,7 @@ import widgets/tabs
 import ./screens { Screen }
 import ./views/lights { Glows }
 import ./views/lookout { Lookout }
+import ./views/sea { DawnGradients }
 import ./views/study { Study }
 
 const config = site.Config { base: "./" }
@@ -29,6 +30,6 @@ view Page() {
         }
       </tabs.Panel>
     </main>
-    <Glows/>
+    <svg class="gradients" aria-hidden="true"><Glows/><DawnGradients/></svg>
   </div>
 }

@@ -27,6 +27,42 @@ pub fn go_on(tab: BrowserTab) {
   tab.click(css(".onward .primary"))
 }
 
+// Reads the dots from the screen as a good student would, and gives a vessel and a heading.
+pub fn work_out(tab: BrowserTab) -> (Text, Int) {
+  lights = lights_in_the_dark(tab)
+  if lights.starts_with("white over white, ") {
+    return (
+      "Anchored ship",
+      if lights.ends_with("right") { 90 } else if lights.ends_with("left") { 270 } else { 0 },
+    )
+  }
+
+  for (lowest, heading) in [("green beside red", 180), ("green", 90), ("red", 270), ("white", 0)] {
+    if lights == "a lone {lowest} light" { return ("Sailboat", heading) }
+    above = lights.strip_suffix(lowest) else continue
+    return (vessel_with(above), heading)
+  }
+
+  panic("unknown lights")
+}
+
+fn vessel_with(upper_lights: Str) -> Str {
+  match upper_lights {
+    "" => "Sailboat"
+    "red over green over " => "Schooner"
+    "white over " => "Motorboat"
+    "white over white over " => "Ship"
+    "green over white over " => "Trawler"
+    "white over red over " => "Pilot boat"
+    else => panic("unknown lights")
+  }
+}
+
+pub fn answer_rightly(tab: BrowserTab) {
+  (vessel, heading) = work_out(tab)
+  answer(tab, vessel, heading)
+}
+
 pub fn verdict(tab: BrowserTab) -> Text { tab.texts(css("#verdict h2")).join("") }
 
 pub fn lights_in_the_dark(tab: BrowserTab) -> Text {

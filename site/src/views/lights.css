@@ -6,13 +6,6 @@
 
 stop { stop-color: var(--lamp); }
 
-/* A gradient stops working in an element that has `display: none`. */
-.glows {
-  position: absolute;
-  width: 0;
-  height: 0;
-}
-
 .swatch svg {
   display: block;
   width: 100%;

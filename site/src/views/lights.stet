@@ -20,9 +20,9 @@ pub view Lights(dots: List<Dot>) {
   }
 }
 
-// The page draws this once, and every lamp refers to it.
+// The page draws these once, inside an <svg>, and every lamp refers to them.
 pub view Glows() {
-  <svg class="glows" aria-hidden="true">
+  <defs>
     for color in Color.all {
       <radialGradient id="glow-{color.name}" class="lamp-{color.name}">
         <stop offset="0.14" stop-opacity="0.7"/>
@@ -31,7 +31,7 @@ pub view Glows() {
         <stop offset="1" stop-opacity="0"/>
       </radialGradient>
     }
-  </svg>
+  </defs>
 }
 
 // A small picture of some lights, with the words for them.

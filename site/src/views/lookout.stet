@@ -5,28 +5,39 @@ import ../rules/watch
 import ../words
 import ./debrief { Debrief }
 import ./picker { VesselPicker }
+import ./recap { Recap }
 import ./sea { Sea }
 import ./turntable { Turntable }
 
 pub view Lookout() {
-  live is_night = drill.current.stage == :night
-
-  <div class="bridge">
-    <div class="window">
-      <Sea reading={drill.current.question.truth} is_dawn={not @is_night} is_centered={@is_night}/>
-      <div class="window-top"><Bells/></div>
-      if @is_night {
-        <p class="caption">"Lights to the north. What is she, and which way is she heading?"</p>
+  if drill.current.stage == :over {
+    <Recap attempts={drill.current.attempts}/>
+  } else {
+    <div class="bridge">
+      <Porthole/>
+      if drill.current.stage is :dawn(attempt) {
+        <Debrief attempt={attempt}/>
       } else {
-        truth = drill.current.question.truth
-        <p class="caption">"{truth.vessel.label}, {words.pointing(truth.heading)}"</p>
+        <AnswerForm/>
       }
     </div>
-    match drill.current.stage {
-      :night => <AnswerForm/>
-      :dawn(attempt) => <Debrief attempt={attempt}/>
-      :over => <button autofocus on.click={drill.move_on()}>"Stand another watch"</button>
-    }
+  }
+}
+
+view Porthole() {
+  live truth = drill.current.question.truth
+  live is_night = drill.current.stage == :night
+
+  <div class="window">
+    <Sea reading={@truth} is_dawn={not @is_night} is_centered={@is_night}/>
+    <div class="window-top"><Bells/></div>
+    <p class="caption">
+      if @is_night {
+        "Lights to the north. What is she, and which way is she heading?"
+      } else {
+        "{@truth.vessel.label}, {words.pointing(@truth.heading)}"
+      }
+    </p>
   </div>
 }
 

@@ -50,6 +50,31 @@ view Daylight(reading: Reading) {
 
 // This is far larger than the view box, so that it fills a window of any shape.
 view Backdrop() {
+  <rect x="-900" y="-900" width="1800" height="889" fill="url(#sky)"/>
+  <ellipse cx="160" cy="-12" rx="190" ry="95" fill="url(#sunrise)"/>
+  <path
+    class="cloud"
+    d="M -230 -104 h 120 M -170 -96 h 95 M 70 -132 h 130 M 110 -70 h 110 M 40 -124 h 70"
+  />
+  <path
+    class="coast"
+    d="M -900 -11 V -26 H -300 L -240 -34 L -190 -24 L -158 -29 L -126 -19 L -104 -21 L -66 -11 Z"
+  />
+  <rect x="-900" y="-12" width="1800" height="900" fill="url(#water)"/>
+}
+
+// The strides are prime, which scatters the ripples without any random numbers.
+view Ripples() {
+  <g class="ripples">
+    for i in 0..70 {
+      depth = F64(i * 37 % 70) / 70.0
+      <path d="M {i * 113 % 560 - 290} {-8.0 + 85.0 * depth * depth} h {8.0 + 26.0 * depth}"/>
+    }
+  </g>
+}
+
+// The page draws these once, inside an <svg>, and every picture of the dawn refers to them.
+pub view DawnGradients() {
   <defs>
     <linearGradient id="sky" gradientUnits="userSpaceOnUse" x1="0" y1="-230" x2="0" y2="-12">
       <stop offset="0" stop-color="#16264f"/>
@@ -72,25 +97,4 @@ view Backdrop() {
       <stop offset="1" stop-color="#ffb07a" stop-opacity="0"/>
     </radialGradient>
   </defs>
-  <rect x="-900" y="-900" width="1800" height="889" fill="url(#sky)"/>
-  <ellipse cx="160" cy="-12" rx="190" ry="95" fill="url(#sunrise)"/>
-  <path
-    class="cloud"
-    d="M -230 -104 h 120 M -170 -96 h 95 M 70 -132 h 130 M 110 -70 h 110 M 40 -124 h 70"
-  />
-  <path
-    class="coast"
-    d="M -900 -11 V -26 H -300 L -240 -34 L -190 -24 L -158 -29 L -126 -19 L -104 -21 L -66 -11 Z"
-  />
-  <rect x="-900" y="-12" width="1800" height="900" fill="url(#water)"/>
-}
-
-// The strides are prime, which scatters the ripples without any random numbers.
-view Ripples() {
-  <g class="ripples">
-    for i in 0..70 {
-      depth = F64(i * 37 % 70) / 70.0
-      <path d="M {i * 113 % 560 - 290} {-8.0 + 85.0 * depth * depth} h {8.0 + 26.0 * depth}"/>
-    }
-  </g>
 }

@@ -1,0 +1,40 @@
+// The end of a watch, with each of its sightings by daylight.
+import ../drill
+import ../rules/troubles { Attempt }
+import ../words
+import ./sea { Sea }
+
+pub view Recap(attempts: List<Attempt>) {
+  live misses = attempts.count(attempt => not attempt.is_right())
+
+  <div class="report">
+    <div id="score">
+      <h2>"Eight bells: {attempts.size - @misses} of {attempts.size} read right"</h2>
+      <p class="muted">
+        if @misses == 0 {
+          "A clean watch. Nothing got past you."
+        } else {
+          "A pattern that you missed keeps coming back until you've read it right twice."
+        }
+      </p>
+    </div>
+    <ol>
+      for i, attempt in attempts key i {
+        <li>
+          <div class="picture"><Sea reading={attempt.truth} is_dawn={true}/></div>
+          <b>"{attempt.truth.vessel.label} on {words.degrees(attempt.truth.heading)}"</b>
+          if attempt.is_right() {
+            <p class="right">{words.headline(attempt)}</p>
+          } else {
+            <p class="wrong">"You said {words.vessel_on_heading(attempt.answer)}"</p>
+          }
+        </li>
+      }
+    </ol>
+    <div class="onward">
+      <button class="primary" autofocus aria-describedby="score" on.click={drill.move_on()}>
+        "Stand another watch"
+      </button>
+    </div>
+  </div>
+}

@@ -1,0 +1,72 @@
+// Adds up which types and which angles the student confuses.
+import ./compass { Heading }
+import ./fleet { Vessel }
+import ./troubles { Attempt }
+
+// The side of a vessel that's turned to the viewer, in eighths of a circle clockwise from the bow.
+pub table Aspect    | label: Str {
+  bow               | "Bow"
+  starboard_bow     | "Starboard bow"
+  starboard_beam    | "Starboard beam"
+  starboard_quarter | "Starboard quarter"
+  stern             | "Stern"
+  port_quarter      | "Port quarter"
+  port_beam         | "Port beam"
+  port_bow          | "Port bow"
+}
+
+pub fn Aspect.bearing(self) -> Int { Int(self) * 45 }
+
+pub fn aspect_of(heading: Heading) -> Aspect {
+  claim compass.degrees_apart(result.bearing(), compass.viewer_bearing(heading)) <= 22
+
+  Aspect.all[(compass.viewer_bearing(heading) + 22) / 45 % 8]
+}
+
+pub data Tally { seen: Int, missed: Int }
+
+pub fn overall(attempts: [Attempt]) -> Tally {
+  claim result.seen - result.missed == attempts.count(it => it.verdict() == :fits)
+
+  Tally { seen: attempts.size, missed: attempts.count(it => not it.is_right()) }
+}
+
+// This is rounded down, so that 100 means that she has missed nothing.
+pub fn Tally.percent_right(self) -> Int? {
+  if @seen == 0 { none } else { (@seen - @missed) * 100 / @seen }
+}
+
+// A vessel at anchor is left out, since she has no sidelights by which to judge her angle.
+pub fn by_aspect(attempts: [Attempt], aspect: Aspect) -> Tally {
+  claim result.missed <= overall(attempts).missed
+
+  shown = attempts.filter(
+    it => not it.truth.vessel.is_anchored() and aspect_of(it.truth.heading) == aspect
+  )
+  Tally { seen: shown.size, missed: shown.count(it => it.is_angle_missed()) }
+}
+
+pub fn by_vessel(attempts: [Attempt], vessel: Vessel) -> Tally {
+  claim result.missed <= overall(attempts).missed
+
+  overall(attempts.filter(it => it.truth.vessel == vessel))
+}
+
+// The types that she named for this vessel although they couldn't have shown its lights. Each is
+// listed as often as she named it.
+fn mistaken_names(attempts: [Attempt], vessel: Vessel) -> List<Vessel> {
+  claim if attempts.all(it => it.is_right()) { result.is_empty() }
+
+  attempts
+    .filter(it => it.truth.vessel == vessel and it.verdict() == :wrong_type)
+    .map(it => it.answer.vessel)
+}
+
+// Those types and their counts, with the commonest first.
+pub fn taken_for(attempts: [Attempt], vessel: Vessel) -> List<(Vessel, Int)> {
+  names = mistaken_names(attempts, vessel)
+  Vessel.all
+    .map(named => (named, Int(names.count(it => it == named))))
+    .filter(it => it.1 > 0)
+    .sorted_by(it => -it.1)
+}

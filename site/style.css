@@ -7,9 +7,9 @@
   color-scheme: dark;
   --font-heading: "Iowan Old Style", "Palatino Linotype", Palatino, Georgia, "Liberation Serif", serif;
   --radius: 10px;
-  --background: #0b1320;
-  --card: #101b2c;
-  --popover: #101b2c;
+  --background: light-dark(#fff, #0b1320);
+  --card: light-dark(#fff, #101b2c);
+  --popover: light-dark(#fff, #101b2c);
   --night: #020409;
   --tile: #16243a;
   --tile-hover: #223858;

@@ -1,7 +1,9 @@
 import site
+import widgets/dialog
 import widgets/tabs
 import ./screens { Screen }
 import ./views/lights { Glows }
+import ./views/logbook_screen { LogbookScreen }
 import ./views/lookout { Lookout }
 import ./views/sea { DawnGradients }
 import ./views/study { Study }
@@ -27,9 +29,11 @@ view Page() {
         match screens.current {
           :drill => <Lookout/>
           :study => <Study/>
+          :logbook => <LogbookScreen/>
         }
       </tabs.Panel>
     </main>
+    <dialog.ConfirmDialog/>
     <svg class="gradients" aria-hidden="true"><Glows/><DawnGradients/></svg>
   </div>
 }

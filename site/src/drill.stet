@@ -29,9 +29,19 @@ pub fn call_dawn() {
 pub fn move_on() {
   if settle.running or @current.stage == :night { return }
   @current.move_on(next_question(@current.question.truth.pattern()))
+  clear_answer()
+  settle()
+}
+
+pub fn start_afresh() {
+  saved.clear()
+  @current = Watch(next_question(none))
+  clear_answer()
+}
+
+fn clear_answer() {
   @vessel = none
   @heading = 0
-  settle()
 }
 
 // Each stage's button appears where the last one was, so a double click would skip a stage.

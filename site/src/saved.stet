@@ -9,3 +9,4 @@ pub live attempts = @book.value.attempts
 pub live open_troubles = Troubles.after(@attempts)
 
 pub fn record(attempt: Attempt) { @book.change(it => it.record(attempt)) }
+pub fn clear() { @book.set(Logbook {}) }

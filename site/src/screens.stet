@@ -2,6 +2,7 @@
 pub table Screen | label: Str {
   drill          | "Drill"
   study          | "Study the fleet"
+  logbook        | "Logbook"
 }
 
 pub var current = Screen.drill

@@ -1,0 +1,120 @@
+// What the drill has learned about the student.
+import fields
+import icons { Icon }
+import extra/data_table
+import widgets/dialog
+import ../drill
+import ../rules/fleet { Vessel }
+import ../rules/logbook
+import ../rules/tallies
+import ../saved
+import ../screens
+import ../words
+import ./lights { Swatch }
+import ./rose { Rose }
+
+pub view LogbookScreen() {
+  <div class="report">
+    if tallies.overall(saved.attempts).percent_right() is some(percent) {
+      <dl class="stats">
+        <div><dt>"Sightings"</dt><dd>"{saved.attempts.size}"</dd></div>
+        <div><dt>"Read right"</dt><dd>"{percent}%"</dd></div>
+        <div><dt>"Patterns to master"</dt><dd>"{saved.open_troubles.open.size}"</dd></div>
+      </dl>
+      <div class="confusions">
+        <div>
+          <h2>"Angles"</h2>
+          <p class="muted">
+            "Headings that you got right, by which side of a vessel under way you saw."
+          </p>
+          <Rose attempts={saved.attempts}/>
+        </div>
+        <div>
+          <h2>"Types"</h2>
+          <TypeTable/>
+        </div>
+      </div>
+      <TroubleList/>
+      <footer>
+        <p class="muted">"Your last {logbook.capacity} answers are kept, in this browser only."</p>
+        <button on.click={await start_afresh()}>"Clear the logbook"</button>
+      </footer>
+    } else {
+      <div class="empty">
+        <Icon name={icons.book_open}/>
+        <h2>"Nothing logged yet"</h2>
+        <p>"Read a few lights, and this will show which types and angles you confuse."</p>
+        <button class="primary" on.click={screens.show(:drill)}>"Go on watch"</button>
+      </div>
+    }
+  </div>
+}
+
+fn start_afresh() {
+  is_sure = await dialog.confirm(
+    "Clear the logbook?",
+    detail: "The drill will forget your answers and your mistakes, and start a new watch.",
+    accept: "Clear it",
+    is_destructive: true,
+  )
+
+  if is_sure { drill.start_afresh() }
+}
+
+data TypeRow { vessel: Text, seen: Int, right: Int, taken_for: Text }
+TypeRow is fields.Fields
+
+fn row_for(vessel: Vessel) -> TypeRow {
+  tally = tallies.by_vessel(saved.attempts, vessel)
+  names =
+    tallies.taken_for(saved.attempts, vessel).map(((named, count)) => "{named.label} ×{count}")
+  TypeRow {
+    vessel: vessel.label,
+    seen: tally.seen,
+    right: tally.seen - tally.missed,
+    taken_for: names.join(", "),
+  }
+}
+
+view TypeTable() {
+  live rows = Vessel.all.map(vessel => row_for(vessel))
+  live columns = [
+    data_table.column("vessel", "Vessel"),
+    data_table.column("seen", "Seen", numeric: true),
+    data_table.column("right", "Right", numeric: true),
+    data_table.column("taken_for", "Mistaken for", sortable: false),
+  ]
+  live table = data_table.table(@rows, row => row.vessel, @columns, is_paged: false)
+
+  <data_table.Table table={@table} label="Types" cards={false}/>
+}
+
+view TroubleList() {
+  <div>
+    <h2>"Patterns to master"</h2>
+    <p class="muted">
+      if saved.open_troubles.open.is_empty() {
+        "There are none. New questions come from the whole fleet."
+      } else {
+        "Two questions in three come from the newest of these, their lookalikes and their angles."
+      }
+    </p>
+    <ul class="troubles">
+      for trouble in saved.open_troubles.open.reversed() key trouble.pattern().words() {
+        <li>
+          <div class="pair">
+            <Swatch
+              title="You saw {words.a_vessel(trouble.miss.truth.vessel)}"
+              reading={trouble.miss.truth}
+            />
+            <Swatch
+              title="You said {words.a_vessel(trouble.miss.answer.vessel)}"
+              reading={trouble.miss.answer}
+            />
+          </div>
+          <p class="owed">"Read it right {trouble.owed.with_noun("more time", "more times")}"</p>
+        </li>
+      }
+    </ul>
+  </div>
+}

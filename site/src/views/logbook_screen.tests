@@ -1,0 +1,116 @@
+import json
+import test_tabs { BrowserTab, css, open_blank_tab, open_tab }
+import ../helpers { answer, answer_rightly, go_on, lights_in_the_dark }
+import ../rules/helpers as rule_helpers { attempt }
+
+with test_tabs
+
+const storage_key = "boat-lights.logbook"
+
+const evening = [
+  attempt(:trawler, 90, :pilot_boat, 90),
+  attempt(:trawler, 100, :pilot_boat, 270),
+  attempt(:trawler, 110, :trawler, 90),
+  attempt(:motorboat, 225, :motorboat, 135),
+  attempt(:ship, 0, :anchored_boat, 90),
+  attempt(:sailboat, 180, :sailboat, 180),
+]
+
+fn open_with(stored: Str) -> BrowserTab {
+  tab = open_blank_tab()
+  tab.store(:local, storage_key, stored)
+  tab.visit("/")
+  tab
+}
+
+fn open_logbook() -> BrowserTab {
+  tab = open_with(json.encode(logbook.Logbook { attempts: evening }))
+  tab.click("Logbook")
+  tab
+}
+
+fn figures(tab: BrowserTab) -> List<Text> { tab.texts(css(".stats dd")) }
+
+test "the figures and the table add up an evening's answers" {
+  tab = open_logbook()
+  expect figures(tab) == ["6", "50%", "2"]
+  expect tab.texts(css("tbody tr :is(th, td)")).chunks(4).map(row => row.join("|")) == [
+    "Sailboat|1|1|",
+    "Schooner|0|0|",
+    "Motorboat|1|0|",
+    "Ship|1|1|",
+    "Trawler|3|1|Pilot boat ×2",
+    "Pilot boat|0|0|",
+    "Anchored boat|0|0|",
+    "Anchored ship|0|0|",
+  ]
+}
+
+test "the rose shows which angles were misjudged" {
+  tab = open_logbook()
+  expect tab.texts(css(".petal.sure .name")) == ["Bow", "Stern"]
+  expect tab.texts(css(".petal.shaky text")) == ["2/3", "Starboard beam"]
+  expect tab.texts(css(".petal.lost text")) == ["0/1", "Port bow"]
+  expect tab.attribute(css(".petal.shaky .score"), "transform")?.starts_with("translate(72.0 ")
+    == true
+}
+
+test "the patterns to master are listed from the newest, with what's owed on each" {
+  tab = open_logbook()
+  expect tab.texts(css(".troubles figcaption, .owed")) == [
+    "You saw a motorboat white over red",
+    "You said a motorboat white over green",
+    "Read it right 2 more times",
+    "You saw a trawler green over white over green",
+    "You said a pilot boat white over red over red",
+    "Read it right 1 more time",
+  ]
+}
+
+test "a miss outlasts a reload, and comes back until it has been read right twice" {
+  set_time_limit(120s)
+  tab = open_tab("/")
+  answer(tab, "Motorboat", 130)
+  tab.reload()
+  var returns = 0
+  for _ in 0..20 {
+    if tab.is_visible("Stand another watch") { go_on(tab) }
+    if lights_in_the_dark(tab) == "white over white over green" { returns += 1 }
+    answer_rightly(tab)
+    if returns == 2 { break }
+    go_on(tab)
+  }
+
+  expect returns == 2
+  tab.click("Logbook")
+  expect figures(tab)[2] == "0"
+}
+
+test "clearing the logbook asks first" {
+  tab = open_logbook()
+  tab.click("Clear the logbook")
+  tab.press("escape")
+  expect figures(tab)[0] == "6"
+  tab.click("Clear the logbook")
+  tab.click("Clear it")
+  tab.reload()
+  tab.click("Logbook")
+  expect tab.is_visible("Nothing logged yet")
+  tab.click("Go on watch")
+  expect tab.is_visible("Sighting 1 of 8")
+}
+
+test "answers given in two tabs are both kept" {
+  (one, other) = (open_tab("/"), open_tab("/"))
+  answer(one, "Ship", 90)
+  answer(other, "Trawler", 90)
+  one.click("Logbook")
+  expect figures(one) == ["2", "50%", "1"]
+}
+
+test "the drill goes on when what was saved can't be read" {
+  tab = open_with(json.encode(logbook.Logbook { attempts: evening }).replace("225", "999"))
+  answer(tab, "Ship", 90)
+  tab.click("Logbook")
+  expect figures(tab) == ["1", "100%", "0"]
+}

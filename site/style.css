@@ -48,6 +48,8 @@
   letter-spacing: 0;
 }
 
+.masthead .ask { margin-left: auto; }
+
 .masthead em {
   color: var(--brass);
   font-weight: 400;
@@ -155,7 +157,16 @@
 .onward .primary { flex: 1; }
 
 @media (max-width: 760px) {
-  .masthead { padding: 8px 12px; }
+  .masthead {
+    gap: 0 12px;
+    padding: 4px 12px 8px;
+  }
+
+  .masthead [role="tablist"] {
+    order: 1;
+    width: 100%;
+  }
+
   .masthead h1 { font-size: 1.15rem; }
 
   .bridge {

@@ -1,7 +1,11 @@
+import icons { Icon }
 import site
 import widgets/dialog
 import widgets/tabs
+import ./commands
+import ./drill
 import ./screens { Screen }
+import ./views/help { Help }
 import ./views/lights { Glows }
 import ./views/logbook_screen { LogbookScreen }
 import ./views/lookout { Lookout }
@@ -10,8 +14,16 @@ import ./views/study { Study }
 
 const config = site.Config { base: "./" }
 
+// On a phone she scrolls down to answer, and what comes next is read from the top.
+task return_to_top {
+  restart on drill.current.stage, screens.current
+
+  await next_draw()
+  Window.scroll_to("top")
+}
+
 view Page() {
-  <div class="page dark">
+  <div id="top" class="page dark" on.keydown={commands.press(event)}>
     <header class="masthead">
       <h1>"Boat Lights " <em>"After Dark"</em></h1>
       <tabs.Tabs
@@ -23,6 +35,10 @@ view Page() {
       >
         view label(screen) { {screen.label} }
       </tabs.Tabs>
+      <button class="ghost ask" aria-label="How it works" on.click={screens.show_help(true)}>
+        <Icon name={icons.circle_help}/>
+        <span class="wide-only">"How it works"</span>
+      </button>
     </header>
     <main>
       <tabs.Panel id="screens">
@@ -33,6 +49,7 @@ view Page() {
         }
       </tabs.Panel>
     </main>
+    if screens.is_help_open { <Help on.close={screens.show_help(false)}/> }
     <dialog.ConfirmDialog/>
     <svg class="gradients" aria-hidden="true"><Glows/><DawnGradients/></svg>
   </div>

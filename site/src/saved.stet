@@ -4,9 +4,14 @@ import ./rules/logbook { Logbook }
 import ./rules/troubles { Attempt, Troubles }
 
 live book = storage.slot("boat-lights.logbook", Logbook {})
+live letters = storage.slot("boat-lights.letters", false)
+
+// Whether each lamp has its color's initial beside it, for someone who can't tell red from green.
+pub live has_letters = @letters.value
 
 pub live attempts = @book.value.attempts
 pub live open_troubles = Troubles.after(@attempts)
 
 pub fn record(attempt: Attempt) { @book.change(it => it.record(attempt)) }
 pub fn clear() { @book.set(Logbook {}) }
+pub fn set_letters(is_on: Bool) { @letters.set(is_on) }

@@ -6,5 +6,7 @@ pub table Screen | label: Str {
 }
 
 pub var current = Screen.drill
+pub var is_help_open = false
 
 pub fn show(screen: Screen) { @current = screen }
+pub fn show_help(is_open: Bool) { @is_help_open = is_open }

@@ -27,3 +27,18 @@ figcaption small {
   display: block;
   color: var(--muted-foreground);
 }
+
+.letter {
+  translate: 4.5px 0;
+  fill: #fff;
+  stroke: var(--night);
+  stroke-width: 1.5;
+  font: 700 8px var(--font-sans);
+  paint-order: stroke;
+  dominant-baseline: central;
+}
+
+.swatch .letter {
+  translate: 7px 0;
+  font-size: 16px;
+}

@@ -2,6 +2,7 @@
 // but its color and place says what it is.
 import ../rules/lamps { Color }
 import ../rules/sighting { Dot, Reading }
+import ../saved
 
 pub fn x_of(dot: Dot) -> F64 { F64(dot.right) / 1000.0 }
 pub fn y_of(dot: Dot) -> F64 { -F64(dot.height) }
@@ -16,6 +17,9 @@ pub view Lights(dots: List<Dot>) {
     <g class="lamp lamp-{dot.color.name}" transform="translate({x_of(dot)} {y_of(dot)})">
       <circle class="halo" r="15"/>
       <circle class="bulb" r="2.5"/>
+      if saved.has_letters {
+        <text class="letter">{dot.color.name[..1].upper_ascii()}</text>
+      }
     </g>
   }
 }

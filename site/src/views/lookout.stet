@@ -67,6 +67,7 @@ view AnswerForm() {
         heading={drill.heading}
         is_lit={false}
         on.turn={drill.turn(value)}
+        on.enter={drill.call_dawn()}
       />
     </div>
     <div class="onward">

@@ -14,6 +14,8 @@ var is_dawn = true
 
 live reading = Reading { vessel: @vessel, heading: @heading }
 
+pub fn choose(chosen: Vessel) { @vessel = chosen }
+
 pub fn look_over(shown: Reading) {
   @vessel = shown.vessel
   @heading = shown.heading
@@ -35,7 +37,7 @@ pub view Study() {
       <p class="caption">"You see {@reading.pattern().words()}."</p>
     </div>
     <div class="console">
-      <VesselPicker legend="Choose a vessel" chosen={@vessel} on.choose={@vessel = value}/>
+      <VesselPicker legend="Choose a vessel" chosen={@vessel} on.choose={choose(value)}/>
       <Turntable vessel={@vessel} heading={@heading} is_lit={true} on.turn={@heading = value}/>
       <LampList/>
       <p class="reminder">{words.reminder(@vessel)}</p>

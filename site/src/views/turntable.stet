@@ -6,7 +6,7 @@ import ../words
 import ./compass_card { CompassCard }
 
 // A model that's turned by dragging, by the arrow keys or by the buttons under it.
-pub view Turntable(vessel: Vessel?, heading: Heading, is_lit: Bool, on.turn: Heading) {
+pub view Turntable(vessel: Vessel?, heading: Heading, is_lit: Bool, on.turn: Heading, on.enter) {
   // The pointer that's dragging, so that a second finger can't snatch the model.
   var holder: Int? = none
 
@@ -60,6 +60,7 @@ pub view Turntable(vessel: Vessel?, heading: Heading, is_lit: Bool, on.turn: Hea
       on.pointerup={let_go(event)}
       on.pointercancel={let_go(event)}
       on.keydown={steer(event)}
+      on.keydown.enter.prevent={on.enter()}
     >
       <CompassCard vessel={vessel} heading={heading} is_lit={is_lit}/>
     </div>

@@ -1,0 +1,58 @@
+import test_tabs { css, open_tab, role, wait }
+import ./helpers { answer, heading_shown, open_study, verdict }
+
+with test_tabs
+
+test "a sighting can be answered from the keyboard alone" {
+  tab = open_tab("/")
+  tab.press("4")
+  tab.press("shift+right")
+  tab.press("shift+right")
+  expect tab.is_checked("Ship") and heading_shown(tab) == "090°"
+  tab.press("enter")
+  wait(1s)
+  expect verdict(tab) == "Well read"
+  tab.press("enter")
+  tab.press("8")
+  expect tab.is_visible("Sighting 2 of 8") and tab.is_checked("Anchored ship")
+}
+
+test "Enter does nothing before a type is named, and a number does nothing after dawn" {
+  tab = open_tab("/")
+  tab.press_in(css("#turntable"), "enter")
+  expect verdict(tab) == ""
+  answer(tab, "Trawler", 90)
+  tab.press("4")
+  expect verdict(tab) == "Not that type"
+}
+
+test "a number chooses a vessel to study, and leaves the drill alone" {
+  tab = open_study()
+  tab.press("6")
+  expect tab.is_visible("You see white over red over green.")
+  tab.click("Drill")
+  expect tab.is_disabled("Name a type first")
+}
+
+test "the help shows a motorboat from four sides, and keeps the keys to itself" {
+  tab = open_tab("/")
+  tab.press("?")
+  expect tab.texts(css("dialog figcaption")) == [
+    "Going left white over red",
+    "Coming at you white over green beside red",
+    "Going right white over green",
+    "Going away a lone white light",
+  ]
+  tab.press("4")
+  tab.press("escape")
+  expect tab.count(role(:dialog)) == 0 and not tab.is_checked("Ship")
+}
+
+test "letters beside the lamps are remembered" {
+  tab = open_tab("/")
+  expect tab.count(css(".letter")) == 0
+  tab.click(role(:button, "How it works"))
+  tab.click("Put a letter beside each lamp")
+  tab.reload()
+  expect tab.texts(css(".sea .letter")) == ["W", "W", "G"]
+}

@@ -157,6 +157,11 @@
 .onward .primary { flex: 1; }
 
 @media (max-width: 760px) {
+  /* A control that gets the focus mustn't end up behind the window. */
+  :root { scroll-padding-top: max(34dvh, 200px); }
+
+  .report { padding-inline: 12px; }
+
   .masthead {
     gap: 0 12px;
     padding: 4px 12px 8px;
@@ -180,7 +185,7 @@
   .window {
     top: 0;
     z-index: 1;
-    height: 34dvh;
+    height: max(32dvh, 190px);
   }
 
   .window-top { inset: 8px 12px auto; }
@@ -234,3 +239,5 @@
   width: 0;
   height: 0;
 }
+
+.page td.wrapping { white-space: normal; }

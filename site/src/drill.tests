@@ -1,4 +1,4 @@
-import test_tabs { css, open_tab }
+import test_tabs { BrowserTab, css, open_tab }
 import ./helpers { answer, go_on, heading_shown, lights_in_the_dark, turn_to, verdict }
 
 with test_tabs
@@ -61,4 +61,24 @@ test "a half-made answer survives a look at the fleet" {
   tab.click("Trawler")
   tab.click("Drill")
   expect tab.is_checked("Ship") and heading_shown(tab) == "100°"
+}
+
+fn places_of_lamps(tab: BrowserTab) -> List<Text> {
+  [1, 2, 3].map(n => tab.attribute(css(".sea :nth-child({n} of .lamp)"), "transform") else "")
+}
+
+// The sine of 130° is 0.766, and its cosine is -0.643.
+test "the dots are drawn where the lamps are, and stay on them at dawn" {
+  tab = open_tab("/")
+  places: List<Text> = ["translate(-61.28 -108)", "translate(78.132 -76)", "translate(-71.473 -58)"]
+  expect places_of_lamps(tab) == places
+  answer(tab, "Sailboat", 270)
+  expect places_of_lamps(tab) == places
+}
+
+test "at night the dots are in the middle of the window, so their height is no clue" {
+  tab = open_tab("/")
+  (sea, lamps) = (tab.bounding_box(css(".sea")), tab.bounding_box(css(".world")))
+  expect (lamps.x + lamps.width / 2.0).is_near(sea.x + sea.width / 2.0, 1.0)
+  expect (lamps.y + lamps.height / 2.0).is_near(sea.y + sea.height / 2.0, 1.0)
 }

@@ -40,6 +40,10 @@ pub fn vessel_on_heading(reading: Reading) -> Text {
   "{a_vessel(reading.vessel)} on {degrees(reading.heading)}"
 }
 
+pub fn label_and_heading(reading: Reading) -> Text {
+  "{reading.vessel.label} on {degrees(reading.heading)}"
+}
+
 pub fn explanation(attempt: Attempt) -> Text {
   truth = "She was {vessel_on_heading(attempt.truth)}"
   match attempt.verdict() {

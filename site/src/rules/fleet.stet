@@ -2,7 +2,7 @@
 import ./lamps { Color, Lamp, Offset }
 
 pub table Vessel | label: Str      | activity: Str                 | rule: Str {
-  sailboat       | "Sailboat"      | "Under sail"                  | "25(a)"
+  sailboat       | "Sailboat"      | "Under sail, no mast lamps"   | "25(a)"
   schooner       | "Schooner"      | "Under sail, with mast lamps" | "25(c)"
   motorboat      | "Motorboat"     | "Under power, less than 50 m" | "23(a)"
   ship           | "Ship"          | "Under power, 50 m or more"   | "23(a)"

@@ -17,7 +17,7 @@
 
 .troubles li {
   display: grid;
-  align-content: space-between;
+  grid-template-rows: auto 1fr auto;
   gap: 8px;
   margin: 0;
   padding: 12px;

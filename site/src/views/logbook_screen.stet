@@ -19,7 +19,7 @@ pub view LogbookScreen() {
       <dl class="stats">
         <div><dt>"Sightings"</dt><dd>"{saved.attempts.size}"</dd></div>
         <div><dt>"Read right"</dt><dd>"{percent}%"</dd></div>
-        <div><dt>"Patterns to master"</dt><dd>"{saved.open_troubles.open.size}"</dd></div>
+        <div><dt>"To master"</dt><dd>"{saved.open_troubles.open.size}"</dd></div>
       </dl>
       <div class="confusions">
         <div>
@@ -82,9 +82,9 @@ view TypeTable() {
     data_table.column("vessel", "Vessel"),
     data_table.column("seen", "Seen", numeric: true),
     data_table.column("right", "Right", numeric: true),
-    data_table.column("taken_for", "Mistaken for", sortable: false),
+    data_table.column("taken_for", "Mistaken for", sortable: false, cell_class: "wrapping"),
   ]
-  live table = data_table.table(@rows, row => row.vessel, @columns, is_paged: false)
+  live table = data_table.table(@rows, row => row.vessel, @columns)
 
   <data_table.Table table={@table} label="Types" cards={false}/>
 }
@@ -96,21 +96,19 @@ view TroubleList() {
       if saved.open_troubles.open.is_empty() {
         "There are none. New questions come from the whole fleet."
       } else {
-        "Two questions in three come from the newest of these, their lookalikes and their angles."
+        "Most questions come from the newest of these, their lookalikes and their angles."
       }
     </p>
     <ul class="troubles">
       for trouble in saved.open_troubles.open.reversed() key trouble.pattern().words() {
         <li>
+          <p class="mix-up">
+            <b>{words.label_and_heading(trouble.miss.truth)}</b>
+            ", taken for {words.vessel_on_heading(trouble.miss.answer)}"
+          </p>
           <div class="pair">
-            <Swatch
-              title="You saw {words.a_vessel(trouble.miss.truth.vessel)}"
-              reading={trouble.miss.truth}
-            />
-            <Swatch
-              title="You said {words.a_vessel(trouble.miss.answer.vessel)}"
-              reading={trouble.miss.answer}
-            />
+            <Swatch title="You saw" reading={trouble.miss.truth}/>
+            <Swatch title="Your answer would show" reading={trouble.miss.answer}/>
           </div>
           <p class="owed">"Read it right {trouble.owed.with_noun("more time", "more times")}"</p>
         </li>

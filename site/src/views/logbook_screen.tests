@@ -57,12 +57,14 @@ test "the rose shows which angles were misjudged" {
 
 test "the patterns to master are listed from the newest, with what's owed on each" {
   tab = open_logbook()
-  expect tab.texts(css(".troubles figcaption, .owed")) == [
-    "You saw a motorboat white over red",
-    "You said a motorboat white over green",
+  expect tab.texts(css(".mix-up, .troubles figcaption, .owed")) == [
+    "Motorboat on 225°, taken for a motorboat on 135°",
+    "You saw white over red",
+    "Your answer would show white over green",
     "Read it right 2 more times",
-    "You saw a trawler green over white over green",
-    "You said a pilot boat white over red over red",
+    "Trawler on 100°, taken for a pilot boat on 270°",
+    "You saw green over white over green",
+    "Your answer would show white over red over red",
     "Read it right 1 more time",
   ]
 }
@@ -113,4 +115,14 @@ test "the drill goes on when what was saved can't be read" {
   answer(tab, "Ship", 90)
   tab.click("Logbook")
   expect figures(tab) == ["1", "100%", "0"]
+}
+
+test "a full logbook of nothing but mistakes still opens" {
+  set_time_limit(120s)
+  attempts =
+    List.filled_by(500, i => attempt(Vessel.all[i % 8], i % 72 * 5, Vessel.all[(i + 1) % 8], 180))
+  tab = open_with(json.encode(logbook.Logbook { attempts }))
+  answer_rightly(tab)
+  tab.click("Logbook")
+  expect figures(tab)[..2] == ["500", "0%"]
 }

@@ -28,3 +28,8 @@
 .bells .now { border-color: #ffffff99; }
 
 .hint { margin-block: -6px 16px; }
+
+/* On a phone the button comes after the model, so that she doesn't answer without seeing it. */
+@media (max-width: 760px) {
+  form .onward { position: static; }
+}

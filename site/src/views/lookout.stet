@@ -33,7 +33,7 @@ view Porthole() {
     <div class="window-top"><Bells/></div>
     <p class="caption">
       if @is_night {
-        "Lights to the north. What is she, and which way is she heading?"
+        "Lights to the north. What is she?"
       } else {
         "{@truth.vessel.label}, {words.pointing(@truth.heading)}"
       }

@@ -5,6 +5,22 @@ fieldset {
   border: 0;
 }
 
+legend {
+  display: flex;
+  align-items: baseline;
+  justify-content: space-between;
+  gap: 12px;
+  width: 100%;
+  white-space: nowrap;
+}
+
+legend small {
+  overflow: hidden;
+  color: var(--brass);
+  font: 400 0.8rem var(--font-sans);
+  text-overflow: ellipsis;
+}
+
 .tiles {
   display: grid;
   grid-template-columns: repeat(4, minmax(0, 1fr));

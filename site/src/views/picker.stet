@@ -6,7 +6,10 @@ import ./model_view { Shapes }
 // A tile for each vessel, of which one can be chosen.
 pub view VesselPicker(legend: Str, chosen: Vessel?, on.choose: Vessel) {
   <fieldset>
-    <legend>{legend}</legend>
+    <legend>
+      {legend}
+      if chosen is some(vessel) { <small>{vessel.activity}</small> }
+    </legend>
     <div class="tiles">
       for vessel in Vessel.all {
         <label title={vessel.activity}>

@@ -22,9 +22,11 @@ pub view Recap(attempts: List<Attempt>) {
       for i, attempt in attempts key i {
         <li>
           <div class="picture"><Sea reading={attempt.truth} is_dawn={true}/></div>
-          <b>"{attempt.truth.vessel.label} on {words.degrees(attempt.truth.heading)}"</b>
-          if attempt.is_right() {
-            <p class="right">{words.headline(attempt)}</p>
+          <b>{words.label_and_heading(attempt.truth)}</b>
+          if attempt.is_right() and attempt.answer.vessel == attempt.truth.vessel {
+            <p class="right">"Well read"</p>
+          } else if attempt.is_right() {
+            <p class="right">"You said {words.a_vessel(attempt.answer.vessel)}, which fits too"</p>
           } else {
             <p class="wrong">"You said {words.vessel_on_heading(attempt.answer)}"</p>
           }

@@ -47,7 +47,7 @@ pub view Study() {
 
 view LampList() {
   <div>
-    <h3>"{@vessel.activity} · Rule {@vessel.rule}"</h3>
+    <h3>"Her lamps, under Rule {@vessel.rule}"</h3>
     <ul class="facts">
       for i, lamp in @vessel.lamps() key i {
         is_seen = lamp.is_seen(@heading)

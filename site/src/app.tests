@@ -1,0 +1,33 @@
+import test_tabs { css, open_tab, wait }
+import ./helpers { answer, go_on, verdict }
+
+with test_tabs
+
+test "every screen fits a small phone, and the verdict isn't hidden behind the sea" {
+  set_time_limit(120s)
+  tab = open_tab("/")
+  tab.resize(340, 640)
+  expect not tab.overflows_horizontally(css("html"))
+  answer(tab, "Anchored ship", 90)
+  wait(1s)
+  expect not tab.bounding_box(css("#verdict")).overlaps(tab.bounding_box(css(".window")))
+  expect 0.0 < tab.bounding_box(css("#verdict")).y < 400.0
+  for screen in ["Study the fleet", "Logbook", "Drill"] {
+    tab.click(screen)
+    expect not tab.overflows_horizontally(css("html"))
+  }
+}
+
+test "the drill goes on when the browser can't save" {
+  tab = open_tab("/")
+  tab.set_storage_full(true)
+  answer(tab, "Trawler", 90)
+  expect verdict(tab) == "Not that type"
+  go_on(tab)
+  expect tab.is_visible("Sighting 2 of 8")
+}
+
+test "random clicking breaks nothing" {
+  set_time_limit(120s)
+  open_tab("/").run_random_steps(80)
+}

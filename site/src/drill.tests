@@ -1,5 +1,7 @@
 import test_tabs { BrowserTab, css, open_tab }
-import ./helpers { answer, go_on, heading_shown, lights_in_the_dark, turn_to, verdict }
+import ./helpers {
+  answer, answer_rightly, go_on, heading_shown, lights_in_the_dark, turn_to, verdict,
+}
 
 with test_tabs
 
@@ -81,4 +83,27 @@ test "at night the dots are in the middle of the window, so their height is no c
   (sea, lamps) = (tab.bounding_box(css(".sea")), tab.bounding_box(css(".world")))
   expect (lamps.x + lamps.width / 2.0).is_near(sea.x + sea.width / 2.0, 1.0)
   expect (lamps.y + lamps.height / 2.0).is_near(sea.y + sea.height / 2.0, 1.0)
+}
+
+test "later questions cluster on a miss and its lookalike, and say why" {
+  set_time_limit(120s)
+  tab = open_tab("/")
+  var related = 0, reasons = Set<Text>()
+  for round in 0..16 {
+    if tab.is_visible("Stand another watch") { go_on(tab) }
+    lights = lights_in_the_dark(tab)
+    is_ship = lights == "white over white over green"
+    if round > 0 and (is_ship or lights == "white over green") { related += 1 }
+
+    // She takes every such ship for a motorboat.
+    if is_ship { answer(tab, "Motorboat", 90) } else { answer_rightly(tab) }
+    for reason in tab.texts(css(".why")) { reasons.add("{lights}: {reason}") }
+    go_on(tab)
+  }
+
+  // By chance alone, about one of the fifteen would be.
+  expect related >= 6
+  expect reasons.size == 2
+  expect reasons.has("white over white over green: This came back because you misread its pattern.")
+  expect reasons.has("white over green: This came up because you took other lights for it.")
 }

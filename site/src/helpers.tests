@@ -69,3 +69,13 @@ pub fn lights_in_the_dark(tab: BrowserTab) -> Text {
   label = tab.attribute(css(".sea"), "aria-label") else panic("the sea has no label")
   label.strip_prefix("In the dark: ") else panic("it isn't dark")
 }
+
+// The color of each element that matches, with the white ones first, then the red and the green.
+pub fn lamp_colors(tab: BrowserTab, selector: Str) -> List<Text> {
+  var colors = List<Text>()
+  for color in ["white", "red", "green"] {
+    for _ in 0..tab.count(css("{selector}.lamp-{color}")) { colors.push(color) }
+  }
+
+  colors
+}

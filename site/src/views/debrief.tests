@@ -1,5 +1,5 @@
 import test_tabs { BrowserTab, css, open_tab }
-import ../helpers { answer, go_on, heading_shown, lights_in_the_dark, verdict }
+import ../helpers { answer, go_on, heading_shown, lamp_colors, lights_in_the_dark, verdict }
 
 with test_tabs
 
@@ -13,6 +13,8 @@ test "a wrong heading is shown beside the truth, with the headings that would ha
   expect tab.is_visible("A green sidelight is her starboard side, so she's moving to your right.")
   expect tab.texts(css(".swatch figcaption"))
     == ["You saw white over white over green", "Your answer would show white over white over red"]
+  expect lamp_colors(tab, ".swatch:first-child .lamp") == ["white", "white", "green"]
+  expect lamp_colors(tab, ".swatch:last-child .lamp") == ["white", "white", "red"]
   expect tab.texts(css(".facts li")) == ["Ship 070° to 175°"]
   expect tab.attribute(css(".bow"), "transform") == "rotate(270)"
 

@@ -34,7 +34,10 @@ pub view Help(on.close) {
       </label>
       <details>
         <summary>"Keys"</summary>
-        <p>"The arrow keys turn the model, Shift turns it by 45°, and Enter brings the dawn."</p>
+        <p>
+          "A number names a type. Then the arrow keys turn the model, in larger steps with Shift, "
+          "and Enter brings the dawn."
+        </p>
         <shortcuts.Sheet commands={commands.all}/>
       </details>
       <p class="muted">

@@ -29,7 +29,8 @@ figcaption small {
 }
 
 .letter {
-  translate: 4.5px 0;
+  --gap: 4.5px;
+  translate: var(--gap) 0;
   fill: #fff;
   stroke: var(--night);
   stroke-width: 1.5;
@@ -39,6 +40,12 @@ figcaption small {
 }
 
 .swatch .letter {
-  translate: 7px 0;
+  --gap: 7px;
   font-size: 16px;
+}
+
+/* A green lamp may have a red one close on its right. */
+.lamp-green .letter {
+  translate: calc(-1 * var(--gap)) 0;
+  text-anchor: end;
 }

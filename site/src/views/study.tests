@@ -1,5 +1,5 @@
 import test_tabs { css }
-import ../helpers { model, open_study }
+import ../helpers { lamp_colors, model, open_study }
 
 with test_tabs
 
@@ -30,4 +30,19 @@ test "the list of lamps says which are in sight as the vessel turns" {
   for _ in 0..2 { tab.press_in(model, "shift+left") }
   expect tab.texts(css(".facts li > :last-child")) == ["hidden", "hidden", "hidden", "in sight"]
   expect tab.is_visible("You see a lone white light.")
+}
+
+test "the model lights only the lamps, and the arcs, that face the viewer" {
+  tab = open_study()
+  expect lamp_colors(tab, ".model-lamp") == ["white", "green"]
+  expect lamp_colors(tab, ".arc.seen") == ["white", "green"]
+  for _ in 0..2 { tab.press_in(model, "shift+right") }
+  expect lamp_colors(tab, ".model-lamp") == ["white", "red", "green"]
+  tab.press("right")
+  expect lamp_colors(tab, ".model-lamp") == ["white", "red"]
+  expect lamp_colors(tab, ".arc.seen") == ["white", "red"]
+
+  // The green arc runs from the bow to 112.5°, at a radius of 126.
+  green_arc = tab.attribute(css(".arc.lamp-green"), "d") else ""
+  expect green_arc.starts_with("M 0.0 -126.0 ") and green_arc.ends_with(" 116.4 48.2 L 0 0 Z")
 }

@@ -1,6 +1,7 @@
-/* The drawing has to fill this exactly, since the pointer is measured against it. */
+/* The drawing has to fill this exactly, since the pointer is measured against it. In a short
+   window it shrinks, to leave room for the rest of the form. */
 [role="slider"] {
-  width: min(100%, var(--card-width, 52dvh));
+  width: min(100%, var(--card-width, clamp(240px, 149dvh - 720px, 52dvh)));
   margin-inline: auto;
   border-radius: 16px;
   cursor: grab;

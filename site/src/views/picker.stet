@@ -12,7 +12,7 @@ pub view VesselPicker(legend: Str, chosen: Vessel?, on.choose: Vessel) {
     </legend>
     <div class="tiles">
       for vessel in Vessel.all {
-        <label title={vessel.activity}>
+        <label>
           <input
             type="radio"
             name="vessel"

@@ -38,7 +38,8 @@ pub fn Tally.percent_right(self) -> Int? {
 
 // A vessel at anchor is left out, since she has no sidelights by which to judge her angle.
 pub fn by_aspect(attempts: [Attempt], aspect: Aspect) -> Tally {
-  claim result.missed <= overall(attempts).missed
+  claim result.missed
+    <= attempts.count(it => aspect_of(it.truth.heading) == aspect and not it.is_right())
 
   shown = attempts.filter(
     it => not it.truth.vessel.is_anchored() and aspect_of(it.truth.heading) == aspect
@@ -47,7 +48,7 @@ pub fn by_aspect(attempts: [Attempt], aspect: Aspect) -> Tally {
 }
 
 pub fn by_vessel(attempts: [Attempt], vessel: Vessel) -> Tally {
-  claim result.missed <= overall(attempts).missed
+  claim result.missed == attempts.count(it => it.truth.vessel == vessel and not it.is_right())
 
   overall(attempts.filter(it => it.truth.vessel == vessel))
 }

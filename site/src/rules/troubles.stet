@@ -41,6 +41,9 @@ pub type Troubles { pub readonly open: List<Trouble> }
 
 pub fn Troubles.after(attempts: [Attempt]) -> Troubles {
   claim if attempts.all(attempt => attempt.is_right()) { result.open.is_empty() }
+  claim if attempts.last() is some(miss) and not miss.is_right() {
+    result.open.last() == Trouble { miss, owed: readings_to_clear }
+  }
 
   var troubles = Troubles { open: [] }
   for attempt in attempts { troubles.learn(attempt) }

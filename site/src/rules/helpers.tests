@@ -1,7 +1,7 @@
 import ./compass { Heading }
 import ./fleet { Vessel }
 import ./sighting { Reading }
-import ./troubles { Attempt }
+import ./troubles { Attempt, Trouble }
 
 pub fn every_reading() -> List<Reading> {
   Vessel.all.flat_map(vessel => compass.headings.map(heading => Reading { vessel, heading }))
@@ -39,4 +39,36 @@ pub fn attempt(truth: Vessel, heading: Heading, answer: Vessel, guess: Heading) 
     truth: Reading { vessel: truth, heading },
     answer: Reading { vessel: answer, heading: guess },
   }
+}
+
+// With so few readings, generated answers often meet the same pattern. The last two look alike.
+pub table Sample | vessel: Vessel | heading: Heading {
+  crossing | :trawler | 90
+  closing | :trawler | 150
+  head_on | :ship | 180
+  going_away | :sailboat | 0
+  at_anchor | :anchored_boat | 200
+}
+
+// An answer that's left out is the truth itself.
+pub data Exchange { truth: Sample, answer: Sample? }
+
+pub fn Exchange.attempt(self) -> Attempt {
+  answer = @answer else @truth
+  attempt(@truth.vessel, @truth.heading, answer.vessel, answer.heading)
+}
+
+pub fn fits_textbook(it: Attempt) -> Bool { textbook_lights(it.answer) == textbook_lights(it.truth) }
+
+// A slow model: a miss is open if its lights have come up less than twice since, and been read.
+pub fn plain_troubles(attempts: [Attempt]) -> List<Trouble> {
+  var open = List<Trouble>()
+  for i, miss in attempts {
+    if fits_textbook(miss) { continue }
+    lights = textbook_lights(miss.truth)
+    since = attempts[i + 1..].filter(it => textbook_lights(it.truth) == lights)
+    if since.size < 2 and since.all(fits_textbook) { open.push(Trouble { miss, owed: 2 - since.size }) }
+  }
+
+  open
 }

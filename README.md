@@ -39,8 +39,8 @@ Where the brief was silent, these were decided:
 - **A missed pattern** stays open until it has been read right twice. While any is open, about two
   questions in three review the five newest: the pattern itself, the lights of the wrong answer, or
   a vessel at the misjudged angle. The lights that were just revealed are passed over.
-- **The logbook** keeps the last 500 answers in the browser. A reload keeps those, and starts a new
-  watch.
+- **The logbook** keeps the last 500 answers in the browser, and any older miss that's still open.
+  A reload keeps those, and starts a new watch.
 
 ## What's proved
 

@@ -1,7 +1,7 @@
 // What's kept in the browser from one visit to the next.
 import storage
 import ./rules/logbook { Logbook }
-import ./rules/troubles { Attempt, Troubles }
+import ./rules/troubles { Attempt }
 
 live book = storage.slot("boat-lights.logbook", Logbook {})
 live letters = storage.slot("boat-lights.letters", false)
@@ -10,7 +10,7 @@ live letters = storage.slot("boat-lights.letters", false)
 pub live has_letters = @letters.value
 
 pub live attempts = @book.value.attempts
-pub live open_troubles = Troubles.after(@attempts)
+pub live open_troubles = @book.value.open_troubles()
 
 pub fn record(attempt: Attempt) { @book.change(it => it.record(attempt)) }
 pub fn clear() { @book.set(Logbook {}) }

@@ -43,11 +43,11 @@ pub fn attempt(truth: Vessel, heading: Heading, answer: Vessel, guess: Heading) 
 
 // With so few readings, generated answers often meet the same pattern. The last two look alike.
 pub table Sample | vessel: Vessel | heading: Heading {
-  crossing | :trawler | 90
-  closing | :trawler | 150
-  head_on | :ship | 180
-  going_away | :sailboat | 0
-  at_anchor | :anchored_boat | 200
+  crossing       | :trawler       | 90
+  closing        | :trawler       | 150
+  head_on        | :ship          | 180
+  going_away     | :sailboat      | 0
+  at_anchor      | :anchored_boat | 200
 }
 
 // An answer that's left out is the truth itself.
@@ -58,7 +58,9 @@ pub fn Exchange.attempt(self) -> Attempt {
   attempt(@truth.vessel, @truth.heading, answer.vessel, answer.heading)
 }
 
-pub fn fits_textbook(it: Attempt) -> Bool { textbook_lights(it.answer) == textbook_lights(it.truth) }
+pub fn fits_textbook(it: Attempt) -> Bool {
+  textbook_lights(it.answer) == textbook_lights(it.truth)
+}
 
 // A slow model: a miss is open if its lights have come up less than twice since, and been read.
 pub fn plain_troubles(attempts: [Attempt]) -> List<Trouble> {
@@ -67,7 +69,9 @@ pub fn plain_troubles(attempts: [Attempt]) -> List<Trouble> {
     if fits_textbook(miss) { continue }
     lights = textbook_lights(miss.truth)
     since = attempts[i + 1..].filter(it => textbook_lights(it.truth) == lights)
-    if since.size < 2 and since.all(fits_textbook) { open.push(Trouble { miss, owed: 2 - since.size }) }
+    if since.size < 2 and since.all(fits_textbook) {
+      open.push(Trouble { miss, owed: 2 - since.size })
+    }
   }
 
   open

@@ -40,7 +40,7 @@ pub type Troubles { pub readonly open: List<Trouble> }
   claim every trouble in @open { 1 <= trouble.owed <= readings_to_clear }
   claim has_no_pattern_twice(@open)
 
-spec fn has_no_pattern_twice(open: [Trouble]) -> Bool {
+pub spec fn has_no_pattern_twice(open: [Trouble]) -> Bool {
   every later in 0..open.size {
     every earlier in 0..later { open[earlier].pattern() != open[later].pattern() }
   }
@@ -67,17 +67,40 @@ pub spec fn owed_after_all(owed: Int, pattern: Pattern, attempts: [Attempt]) -> 
   owed_after_one(owed_after_all(owed, pattern, attempts[..attempts.size - 1]), pattern, newest)
 }
 
-pub fn Troubles.after(attempts: [Attempt]) -> Troubles {
-  claim every pattern: Pattern {
-    owed_on(result.open, pattern) == owed_after_all(0, pattern, attempts)
+// Takes up a list that was saved. It's dropped if it was edited, or marked by another fleet's
+// lamps.
+pub fn Troubles.resumed(saved: [Trouble]) -> Troubles {
+  spec is_sound = has_no_pattern_twice(saved) and every trouble in saved {
+    not trouble.miss.is_right() and 1 <= trouble.owed <= readings_to_clear
   }
 
-  claim if attempts.all(attempt => attempt.is_right()) { result.open.is_empty() }
+  claim if is_sound { result.open == saved } else { result.open.is_empty() }
+
+  for i, trouble in saved {
+    is_repeat = saved[..i].any(earlier => earlier.pattern() == trouble.pattern())
+    if is_repeat or trouble.miss.is_right() or not (1 <= trouble.owed <= readings_to_clear) {
+      return Troubles { open: [] }
+    }
+  }
+
+  Troubles { open: saved }
+}
+
+pub fn Troubles.after(attempts: [Attempt], carried: [Trouble] = []) -> Troubles {
+  spec start = Troubles.resumed(carried)
+  claim every pattern: Pattern {
+    owed_on(result.open, pattern) == owed_after_all(owed_on(start.open, pattern), pattern, attempts)
+  }
+
+  claim if carried.is_empty() and attempts.all(attempt => attempt.is_right()) {
+    result.open.is_empty()
+  }
+
   claim if attempts.last() is some(miss) and not miss.is_right() {
     result.open.last() == Trouble { miss, owed: readings_to_clear }
   }
 
-  var troubles = Troubles { open: [] }
+  var troubles = Troubles.resumed(carried)
   for attempt in attempts { troubles.learn(attempt) }
   troubles
 }
@@ -118,6 +141,20 @@ fn credited(trouble: Trouble, seen: Pattern) -> Trouble {
   Trouble {
     ..trouble,
     owed: if trouble.pattern() == seen { trouble.owed - 1 } else { trouble.owed },
+  }
+}
+
+pub proof fn answers_can_be_split(
+  owed: Int,
+  pattern: Pattern,
+  first: [Attempt],
+  second: [Attempt],
+) {
+  claim owed_after_all(owed, pattern, first + second)
+    == owed_after_all(owed_after_all(owed, pattern, first), pattern, second)
+
+  if not second.is_empty() {
+    answers_can_be_split(owed, pattern, first, second[..second.size - 1])
   }
 }
 

@@ -126,3 +126,27 @@ test "a full logbook of nothing but mistakes still opens" {
   tab.click("Logbook")
   expect figures(tab)[..2] == ["500", "0%"]
 }
+
+test "a miss stays on the list when a full logbook forgets the answer, until the logbook is cleared" {
+  set_time_limit(120s)
+  attempts = [attempt(:ship, 180, :ship, 0)] + List.filled(499, attempt(:trawler, 0, :trawler, 0))
+  tab = open_with(json.encode(logbook.Logbook { attempts }))
+  answer_rightly(tab)
+  tab.reload()
+  tab.click("Logbook")
+  expect figures(tab) == ["500", "100%", "1"]
+  expect tab.texts(css(".mix-up")) == ["Ship on 180°, taken for a ship on 000°"]
+  tab.click("Clear the logbook")
+  tab.click("Clear it")
+  tab.click("Go on watch")
+  answer_rightly(tab)
+  tab.click("Logbook")
+  expect figures(tab) == ["1", "100%", "0"]
+}
+
+test "a logbook that was saved before misses were carried is still read" {
+  truth = `"truth":{"vessel":"ship","heading":180}`
+  tab = open_with(`{"attempts":[{` + truth + `,"answer":{"vessel":"pilot_boat","heading":5}}]}`)
+  tab.click("Logbook")
+  expect tab.texts(css(".mix-up")) == ["Ship on 180°, taken for a pilot boat on 005°"]
+}

@@ -21,6 +21,15 @@ const under_way: List<Vessel> = Vessel.all.filter(vessel => not vessel.is_anchor
 // Takes the first throw that doesn't repeat the lights that she has just been shown the answer to.
 pub fn next(troubles: Troubles, last_seen: Pattern?, throws: [Dice]) -> Question {
   require not throws.is_empty()
+  spec has_new_lights = throws.any(it => ask(troubles, it).truth.pattern() != last_seen)
+  claim if has_new_lights { result.truth.pattern() != last_seen }
+
+  // It's the question of one throw, and only throws that repeat those lights are passed over.
+  claim any taken in 0..throws.size {
+    is_called_for(result, troubles, throws[taken])
+      and every it in throws[..taken] { ask(troubles, it).truth.pattern() == last_seen }
+  }
+
   claim if result.reason != :fresh {
     any trouble in troubles.open { is_review_of(result, trouble.miss) }
   }
@@ -30,15 +39,26 @@ pub fn next(troubles: Troubles, last_seen: Pattern?, throws: [Dice]) -> Question
 }
 
 fn ask(troubles: Troubles, dice: Dice) -> Question {
-  // Two throws in three go back to a mistake, so long as there is one.
-  claim (result.reason != :fresh) == (not troubles.open.is_empty() and dice.review % 3 != 0)
-  claim if result.reason != :fresh {
-    any trouble in troubles.open { is_review_of(result, trouble.miss) }
-  }
+  claim is_called_for(result, troubles, dice)
 
   count = troubles.open.size
   if count == 0 or dice.review % 3 == 0 { return Question { truth: fresh_reading(dice) } }
   review(troubles.open[count - 1 - dice.trouble % min(count, troubles_in_play)].miss, dice)
+}
+
+// Two throws in three go back to a mistake, so long as there is one, and the five newest mistakes
+// have an equal share of those.
+spec fn is_called_for(question: Question, troubles: Troubles, dice: Dice) -> Bool {
+  count = troubles.open.size
+  if count == 0 or dice.review % 3 == 0 { return question.reason == :fresh }
+  miss = troubles.open[count - 1 - dice.trouble % min(count, 5)].miss
+  question.reason == reason_thrown(miss, dice) and is_review_of(question, miss)
+}
+
+// Half of the reviews are of the pattern itself. A quarter are of the angle, if she misjudged it.
+spec fn reason_thrown(miss: Attempt, dice: Dice) -> Reason {
+  if dice.reason % 4 < 2 { return :missed_pattern }
+  if dice.reason % 4 == 2 and miss.is_angle_missed() { :missed_angle } else { :lookalike }
 }
 
 // A review is within 20° of what she got wrong.
@@ -47,6 +67,7 @@ spec fn is_review_of(question: Question, miss: Attempt) -> Bool {
     :missed_pattern => is_close(question.truth, miss.truth)
     :lookalike => is_close(question.truth, miss.answer)
     :missed_angle => miss.is_angle_missed()
+      and not question.truth.vessel.is_anchored()
       and compass.degrees_apart(question.truth.heading, miss.truth.heading) <= 20
     :fresh => false
   }
@@ -58,7 +79,30 @@ spec fn is_close(a: Reading, b: Reading) -> Bool {
     and compass.degrees_apart(a.heading, b.heading) <= 20
 }
 
+// No recent miss is shut out: some throws bring back its pattern, and some the lights that she took
+// it for. `age` counts back from the newest miss.
+pub proof fn recent_misses_come_back(
+  troubles: Troubles,
+  age: Size,
+  last_seen: Pattern?,
+  throws: [Dice],
+) {
+  require age < min(troubles.open.size, 5)
+  require not throws.is_empty() and throws[0].review % 3 != 0 and throws[0].trouble == age
+
+  spec miss = troubles.open[troubles.open.size - 1 - age].miss
+  spec asked = next(troubles, last_seen, throws).truth.pattern()
+  claim if throws[0].reason % 4 == 0 and miss.truth.pattern() != last_seen {
+    asked == miss.truth.pattern()
+  }
+
+  claim if throws[0].reason % 4 == 3 and miss.answer.pattern() != last_seen {
+    asked == miss.answer.pattern()
+  }
+}
+
 fn review(miss: Attempt, dice: Dice) -> Question {
+  claim result.reason == reason_thrown(miss, dice)
   claim is_review_of(result, miss)
 
   match dice.reason % 4 {

@@ -53,3 +53,27 @@ test "the lights that were just revealed aren't asked again at once" {
   seen = miss.truth.pattern()
   expect questions_after([miss], 500, last_seen: seen).all(it => it.truth.pattern() != seen)
 }
+
+test "there's still a question when every throw repeats those lights" {
+  dice = Dice { review: 1, trouble: 0, reason: 0, vessel: 0, face: 0, heading: 4 }
+  miss = attempt(:trawler, 120, :pilot_boat, 120)
+  expect next(Troubles.after([miss]), miss.truth.pattern(), [dice, dice])
+    == Question { truth: miss.truth, reason: :missed_pattern }
+}
+
+// The throws that would repeat the miss are passed over, so its lookalike has a larger share.
+test "straight after a miss, half of the questions are its lookalike" {
+  miss = attempt(:trawler, 120, :pilot_boat, 120)
+  asked = questions_after([miss], 1000, last_seen: miss.truth.pattern())
+  expect 450 < asked.count(it => it.reason == :lookalike) < 560
+}
+
+test "a review turns the vessel by up to 20° either way, so that it isn't the same picture" {
+  asked = questions_after([attempt(:trawler, 120, :pilot_boat, 120)], 500)
+  headings = asked.filter(it => it.reason == :missed_pattern).map(it => it.truth.heading)
+  expect Set.of(headings) == Set.of(compass.headings.filter(it => 100 <= it <= 140))
+}
+
+test "one fresh question in six is head-on" {
+  expect 850 < questions_after([], 6000).count(it => it.truth.heading == 180) < 1150
+}

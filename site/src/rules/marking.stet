@@ -48,6 +48,21 @@ pub proof fn lone_white_lights_are_alike(truth: Reading, answer: Reading) {
   claim mark(truth.pattern(), answer) == :fits
 }
 
+// The worst thing to learn would be that a vessel is going one way when she's going the other. So
+// if a sidelight is in sight, an accepted answer is under way too, and crosses in the same
+// direction.
+pub proof fn wrong_way_is_refused(truth: Reading, answer: Reading) {
+  require not truth.vessel.is_anchored() and 70 <= truth.heading <= 290
+  claim if mark(truth.pattern(), answer) == :fits {
+    answer.vessel == truth.vessel
+      and (answer.heading < 180) == (truth.heading < 180)
+      and (answer.heading == 180) == (truth.heading == 180)
+  }
+
+  sighting.lights_follow_the_rules(truth)
+  sighting.lights_follow_the_rules(answer)
+}
+
 // A run of neighboring headings, clockwise from `first` to `last`. It may pass through north.
 pub data Span { first: Heading, last: Heading }
 

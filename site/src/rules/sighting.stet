@@ -47,6 +47,14 @@ pub data Pattern {
 // This is given only the dots, so a pattern can't depend on anything that the student can't see.
 pub fn pattern_of(dots: [Dot]) -> Pattern {
   claim result.colors == dots.map(dot => dot.color)
+  claim result.is_level_at_foot
+    == (dots.size >= 2 and dots[dots.size - 2].height == dots[dots.size - 1].height)
+  claim match result.lean {
+    none => result.colors != [:white, :white]
+    some(lean) => result.colors == [:white, :white]
+      and (lean == :left) == (dots[0].right < dots[1].right)
+      and (lean == :right) == (dots[0].right > dots[1].right)
+  }
 
   colors = dots.map(dot => dot.color)
   if dots.size < 2 { return Pattern { colors } }
@@ -66,6 +74,35 @@ fn lean_of(upper: Dot, lower: Dot) -> Lean {
 }
 
 pub fn Reading.pattern(self) -> Pattern { pattern_of(@dots()) }
+
+// The colors that Rules 23 to 30 give each vessel, from the top down, with no arcs or geometry.
+pub spec fn colors_by_the_rules(reading: Reading) -> [Color] {
+  is_going_away = reading.heading < 70 or reading.heading > 290
+  lowest: [Color] = if is_going_away {
+    [:white]
+  } else if reading.heading < 180 {
+    [:green]
+  } else if reading.heading == 180 {
+    [:green, :red]
+  } else {
+    [:red]
+  }
+
+  match reading.vessel {
+    :sailboat => lowest
+    :schooner => [Color.red, :green] + lowest
+    :motorboat => if is_going_away { lowest } else { [Color.white] + lowest }
+    :ship => if is_going_away { lowest } else { [Color.white, :white] + lowest }
+    :trawler => [Color.green, :white] + lowest
+    :pilot_boat => [Color.white, :red] + lowest
+    :anchored_boat => [:white]
+    :anchored_ship => [:white, :white]
+  }
+}
+
+pub proof fn lights_follow_the_rules(reading: Reading) {
+  claim reading.pattern().colors == colors_by_the_rules(reading) by { cases reading.vessel }
+}
 
 // Says the pattern as a lookout would call it out, such as "white over green".
 pub fn Pattern.words(self) -> Text {

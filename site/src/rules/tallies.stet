@@ -26,6 +26,7 @@ pub fn aspect_of(heading: Heading) -> Aspect {
 pub data Tally { seen: Int, missed: Int }
 
 pub fn overall(attempts: [Attempt]) -> Tally {
+  claim result.seen == attempts.size
   claim result.seen - result.missed == attempts.count(it => it.verdict() == :fits)
 
   Tally { seen: attempts.size, missed: attempts.count(it => not it.is_right()) }
@@ -33,11 +34,17 @@ pub fn overall(attempts: [Attempt]) -> Tally {
 
 // This is rounded down, so that 100 means that she has missed nothing.
 pub fn Tally.percent_right(self) -> Int? {
+  claim (result is none) == (@seen == 0)
+  claim if 0 <= @missed <= @seen and result is some(percent) { (percent == 100) == (@missed == 0) }
+
   if @seen == 0 { none } else { (@seen - @missed) * 100 / @seen }
 }
 
 // A vessel at anchor is left out, since she has no sidelights by which to judge her angle.
 pub fn by_aspect(attempts: [Attempt], aspect: Aspect) -> Tally {
+  spec at_this_angle = attempts.filter(it => aspect_of(it.truth.heading) == aspect)
+  claim result.seen == at_this_angle.count(it => not it.truth.vessel.is_anchored())
+  claim result.missed == at_this_angle.count(it => it.is_angle_missed())
   claim result.missed
     <= attempts.count(it => aspect_of(it.truth.heading) == aspect and not it.is_right())
 
@@ -48,6 +55,7 @@ pub fn by_aspect(attempts: [Attempt], aspect: Aspect) -> Tally {
 }
 
 pub fn by_vessel(attempts: [Attempt], vessel: Vessel) -> Tally {
+  claim result.seen == attempts.count(it => it.truth.vessel == vessel)
   claim result.missed == attempts.count(it => it.truth.vessel == vessel and not it.is_right())
 
   overall(attempts.filter(it => it.truth.vessel == vessel))
@@ -57,15 +65,32 @@ pub fn by_vessel(attempts: [Attempt], vessel: Vessel) -> Tally {
 // listed as often as she named it.
 fn mistaken_names(attempts: [Attempt], vessel: Vessel) -> List<Vessel> {
   claim if attempts.all(it => it.is_right()) { result.is_empty() }
+  claim every named: Vessel {
+    result.count(it => it == named) == times_taken_for(attempts, vessel, named)
+  }
 
   attempts
     .filter(it => it.truth.vessel == vessel and it.verdict() == :wrong_type)
     .map(it => it.answer.vessel)
 }
 
+spec fn times_taken_for(attempts: [Attempt], vessel: Vessel, named: Vessel) -> Int {
+  attempts.count(
+    it => it.truth.vessel == vessel and it.answer.vessel == named and it.verdict() == :wrong_type
+  )
+}
+
 // Those types and their counts, with the commonest first.
 pub fn taken_for(attempts: [Attempt], vessel: Vessel) -> List<(Vessel, Int)> {
+  claim every named: Vessel {
+    times_taken_for(attempts, vessel, named) == 0 or result.any(it => it.0 == named)
+  }
+
+  claim every it in result { it.1 > 0 and it.1 == times_taken_for(attempts, vessel, it.0) }
+  claim every i in 1..result.size { result[i - 1].1 >= result[i].1 }
+
   names = mistaken_names(attempts, vessel)
+  prove every named: Vessel { Vessel.all[Int(named)] == named }
   Vessel.all
     .map(named => (named, Int(names.count(it => it == named))))
     .filter(it => it.1 > 0)

@@ -19,6 +19,13 @@ pub fn Attempt.is_right(self) -> Bool {
 // is still good so long as some vessel would show those lights on it.
 pub fn Attempt.is_angle_missed(self) -> Bool {
   claim if @is_right() { not result }
+  spec is_heading_possible = any vessel: Vessel {
+    Reading { vessel, heading: @answer.heading }.pattern() == @truth.pattern()
+  }
+
+  claim result
+    == (not @truth.vessel.is_anchored()
+      and (@verdict() == :wrong_heading or not is_heading_possible))
 
   if @is_right() or @truth.vessel.is_anchored() { return false }
   seen = @truth.pattern()

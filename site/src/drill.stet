@@ -28,7 +28,7 @@ pub fn call_dawn() {
 
 pub fn move_on() {
   if settle.running or @current.stage == :night { return }
-  @current.move_on(next_question(@current.question.truth.pattern()))
+  @current.move_on(next_question(sighting.pattern_of(@current.dots())))
   clear_answer()
   settle()
 }

@@ -1,4 +1,9 @@
+import json
 import test_tabs { BrowserTab, css, open_tab, wait }
+import ./rules/fleet { Vessel }
+import ./rules/logbook { Logbook }
+import ./rules/sighting { Reading }
+import ./rules/troubles { Attempt }
 
 pub const model = css("#turntable")
 
@@ -78,4 +83,30 @@ pub fn lamp_colors(tab: BrowserTab, selector: Str) -> List<Text> {
   }
 
   colors
+}
+
+// The vessel that was out there, from the dawn's "She was a ship on 130°".
+pub fn revealed(tab: BrowserTab) -> Reading {
+  (name, some(rest)) = tab.texts(css("#verdict p"))[0].cut_text(" on ") else panic("no heading")
+  label =
+    name.strip_prefix("She was a ") else name.strip_prefix("She was an ") else panic("no vessel")
+  Reading {
+    vessel: Vessel.from_name(label.replace(" ", "_")) else panic("unknown vessel"),
+    heading: rest[..3].to_int() else panic("unknown heading"),
+  }
+}
+
+// A test can't choose the page's random numbers, so this starts a watch with a logbook in which
+// she has missed these lights. It's then likely to open with them.
+pub fn reload_after_missing(tab: BrowserTab, truth: Reading) {
+  answer = Reading {
+    vessel: if truth.vessel == :trawler { :schooner } else { :trawler },
+    heading: truth.heading,
+  }
+
+  tab.store(:local, "boat-lights.logbook", json.encode(Logbook {
+    attempts: [Attempt { truth, answer }],
+  }))
+
+  tab.reload()
 }

@@ -1,23 +1,36 @@
 // A watch is a round of eight sightings, one for each bell.
 import ./questions { Question }
-import ./sighting { Reading }
+import ./sighting { Dot, Reading }
 import ./troubles { Attempt }
 
 pub const length = 8
 
 pub type Stage = night | dawn(Attempt) | over
 
+// The question is private, so that no view can give it away. At night they get only its dots.
 pub type Watch {
-  pub readonly question: Question,
+  question: Question,
   pub readonly stage: Stage,
   pub readonly attempts: List<Attempt>,
 }
   claim @attempts.size <= length
   claim @stage != :night or @attempts.size < length
-  // Dawn shows the vessel that was asked about.
-  claim if @stage is :dawn(attempt) { attempt.truth == @question.truth }
+  claim @stage != :over or @attempts.size == length
+  // Dawn shows the vessel that was asked about, and the answer that was just given.
+  claim if @stage is :dawn(attempt) {
+    attempt.truth == @question.truth and @attempts.last() == attempt
+  }
 
 pub fn Watch.new(question: Question) -> Watch { Watch { question, stage: :night, attempts: [] } }
+
+pub fn Watch.dots(self) -> List<Dot> { @question.truth.dots() }
+
+pub fn Watch.revealed(self) -> Question? {
+  claim (result is none) == (@stage == :night)
+  claim if result is some(question) { question == @question }
+
+  if @stage == :night { none } else { @question }
+}
 
 // Returns none if the hull has been revealed already, since each question is answered only once.
 pub fn Watch.answer(edit self, answer: Reading) -> Attempt? {
@@ -41,12 +54,29 @@ pub fn Watch.move_on(edit self, next: Question) {
   // A question can't be skipped.
   claim if old @stage == :night { identical(self, old self) }
 
+  // Her answers stay until the watch is over, which is after the eighth.
+  claim if old @stage is :dawn(_) {
+    @attempts == old @attempts and @stage == if @attempts.size == 8 { :over } else { :night }
+  }
+
+  claim if old @stage == :over { @stage == :night and @attempts.is_empty() }
+  claim if old @stage != :night and @stage == :night { @question == next }
+
   match @stage {
     :night => {}
     :dawn(_) if @attempts.size == length => @stage = :over
     :dawn(_) => self = Watch { question: next, stage: :night, attempts: @attempts }
     :over => self = Watch(next)
   }
+}
+
+// The dots that she was shown are the ones by which her answer is marked.
+pub fn marks_what_was_shown(take watch: Watch, answer: Reading) -> Bool {
+  claim result
+
+  shown = watch.dots()
+  attempt = watch.answer(answer) else return true
+  attempt.is_right() == (answer.pattern() == sighting.pattern_of(shown))
 }
 
 // Which sighting she's on, counting from 1.

@@ -18,7 +18,8 @@ pub view Debrief(attempt: Attempt) {
         {words.headline(attempt)}
       </h2>
       <p>{words.explanation(attempt)}</p>
-      if words.why_asked(drill.current.question.reason) is some(why) {
+      if drill.current.revealed() is some(question)
+          and words.why_asked(question.reason) is some(why) {
         <p class="why muted">{why}</p>
       }
     </div>

@@ -25,17 +25,16 @@ pub view Lookout() {
 }
 
 view Porthole() {
-  live truth = drill.current.question.truth
-  live is_night = drill.current.stage == :night
+  live truth = drill.current.revealed()?.truth
 
   <div class="window">
-    <Sea reading={@truth} is_dawn={not @is_night} is_centered={@is_night}/>
+    <Sea dots={drill.current.dots()} revealed={@truth} is_centered={@truth is none}/>
     <div class="window-top"><Bells/></div>
     <p class="caption">
-      if @is_night {
-        "Lights to the north. What is she?"
+      if @truth is some(truth) {
+        "{truth.vessel.label}, {words.pointing(truth.heading)}"
       } else {
-        "{@truth.vessel.label}, {words.pointing(@truth.heading)}"
+        "Lights to the north. What is she?"
       }
     </p>
   </div>

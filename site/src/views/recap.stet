@@ -21,7 +21,7 @@ pub view Recap(attempts: List<Attempt>) {
     <ol>
       for i, attempt in attempts key i {
         <li>
-          <div class="picture"><Sea reading={attempt.truth} is_dawn={true}/></div>
+          <div class="picture"><Sea dots={attempt.truth.dots()} revealed={attempt.truth}/></div>
           <b>{words.label_and_heading(attempt.truth)}</b>
           if attempt.is_right() and attempt.answer.vessel == attempt.truth.vessel {
             <p class="right">"Well read"</p>

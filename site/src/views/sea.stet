@@ -1,28 +1,27 @@
 // The view from the student's own boat.
 import ../models/camera { Camera }
 import ../models/shipyard
-import ../rules/sighting { Reading }
+import ../rules/sighting { Dot, Reading }
 import ./lights { Lights }
 import ./model_view { Shapes }
 
 // How far the waterline is below the middle of the picture, by daylight.
 const waterline = 58.0
 
-// At night there's no horizon, star or reflection, and the hull isn't in the page at all. If
-// `is_centered`, the dots are in the middle of the picture, so that their height gives nothing
-// away.
-pub view Sea(reading: Reading, is_dawn: Bool, is_centered: Bool = false) {
-  live dots = reading.dots()
-  live middle = if is_centered { lights.middle_of(@dots) } else { (0.0, -waterline) }
-  live lights_seen = reading.pattern().words()
+// Until a vessel is `revealed` it's night, with no horizon, star or reflection, and the hull
+// isn't in the page at all. If `is_centered`, the dots are in the middle of the picture, so that
+// their height gives nothing away.
+pub view Sea(dots: List<Dot>, revealed: Reading?, is_centered: Bool = false) {
+  live middle = if is_centered { lights.middle_of(dots) } else { (0.0, -waterline) }
+  live lights_seen = sighting.pattern_of(dots).words()
 
   <svg
     class="sea"
-    class.gliding={is_dawn}
+    class.gliding={revealed is not none}
     viewBox="-160 -112 320 224"
     role="img"
     aria-label={
-      if is_dawn {
+      if revealed is some(reading) {
         "{reading.vessel.label} at dawn, showing {@lights_seen}"
       } else {
         "In the dark: {@lights_seen}"
@@ -30,8 +29,8 @@ pub view Sea(reading: Reading, is_dawn: Bool, is_centered: Bool = false) {
     }
   >
     <g class="world" style.translate="{-@middle.0}px {-@middle.1}px">
-      if is_dawn { <Daylight reading={reading}/> }
-      <Lights dots={@dots}/>
+      if revealed is some(reading) { <Daylight reading={reading}/> }
+      <Lights dots={dots}/>
     </g>
   </svg>
 }

@@ -27,7 +27,7 @@ pub fn look_over(shown: Reading) {
 pub view Study() {
   <div class="bridge">
     <div class="window">
-      <Sea reading={@reading} is_dawn={@is_dawn}/>
+      <Sea dots={@reading.dots()} revealed={if @is_dawn { @reading } else { none }}/>
       <div class="window-top">
         <label class="toggle">
           <input type="checkbox" role="switch" checked={edit @is_dawn}/>

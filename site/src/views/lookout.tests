@@ -1,0 +1,46 @@
+import test_tabs { BrowserTab, css, open_tab }
+import ../helpers { answer, lights_in_the_dark, reload_after_missing, revealed }
+import ../rules/fleet { Vessel }
+import ../rules/helpers as rule_helpers { textbook_lights }
+import ../rules/sighting { Reading }
+
+with test_tabs
+
+// All of the page but the lamps: its words, and how many elements it has.
+fn all_but_the_lights(tab: BrowserTab) -> (Text, Int) {
+  words = tab.screen().replace("(In the dark: {lights_in_the_dark(tab)})", "")
+  (words, tab.count(css("body *:not(.sea .lamp, .sea .lamp *)")))
+}
+
+// The color and the place of each lamp, from the highest down.
+fn lamps_drawn(tab: BrowserTab) -> List<Text> {
+  List.filled_by(Size(tab.count(css(".sea .lamp"))), i => {
+    lamp = ".sea :nth-child({i + 1} of .lamp)"
+    color = ["white", "red", "green"].filter(it => tab.count(css("{lamp}.lamp-{it}")) == 1)
+    "{color.join(" and ")} {tab.attribute(css(lamp), "transform") else "nowhere"}"
+  })
+}
+
+fn lamps_expected(truth: Reading) -> List<Text> {
+  truth.dots().map(dot => "{dot.color.name} translate({F64(dot.right) / 1000.0} {-dot.height})")
+}
+
+test "from every side, the night shows a vessel's lights, and nothing else that tells her apart" {
+  set_time_limit(120s)
+  vessel = Vessel.all[each(0..Vessel.all.size)]
+  tab = open_tab("/")
+  opening = all_but_the_lights(tab)
+  var unmet: List<Reading> = [0, 90, 180, 270].map(heading => Reading { vessel, heading })
+  for _ in 0..60 {
+    reload_after_missing(tab, unmet.first() else break)
+    expect all_but_the_lights(tab) == opening
+    (lights, lamps) = (lights_in_the_dark(tab), lamps_drawn(tab))
+    answer(tab, "Sailboat", 0)
+    truth = revealed(tab)
+    expect lights == textbook_lights(truth) and lamps == lamps_expected(truth)
+    expect lamps_drawn(tab) == lamps
+    unmet.retain(it => it.vessel != truth.vessel or textbook_lights(it) != lights)
+  }
+
+  expect unmet == []
+}

@@ -1,5 +1,7 @@
 import json
-import test_tabs { BrowserTab, css, open_tab, wait }
+import test_tabs { BoundingBox, BrowserTab, css, open_tab, wait }
+import ./models/camera { Camera }
+import ./models/shipyard
 import ./rules/fleet { Vessel }
 import ./rules/logbook { Logbook }
 import ./rules/sighting { Reading }
@@ -109,4 +111,36 @@ pub fn reload_after_missing(tab: BrowserTab, truth: Reading) {
   }))
 
   tab.reload()
+}
+
+fn corners_of(tab: BrowserTab, polygon: Str) -> List<(F64, F64)> {
+  points = tab.attribute(css(polygon), "points") else panic("no corners")
+  points.split(' ').list().map(point => {
+    (x, some(y)) = point.cut(',') else panic("not a point")
+    (x.to_float() else panic("bad x"), y.to_float() else panic("bad y"))
+  })
+}
+
+// Checks that the polygons in `picture` are this vessel on this heading, seen from `tilt` degrees
+// above the sea. Her direction is measured from the deck, with no help from the camera.
+pub fn expect_model(tab: BrowserTab, picture: Str, reading: Reading, tilt: F64 = 0.0) {
+  built = shipyard.model_of(reading.vessel)
+  (heading, slant) = (F64(reading.heading).to_radians(), tilt.to_radians())
+
+  // The deck is painted first. Its edge runs from the starboard quarter round the bow.
+  deck = corners_of(tab, "{picture} polygon:first-child")
+  (starboard, bow, port) = (deck[0], deck[deck.size / 2], deck[deck.size - 1])
+  length = built.hull.bow - built.hull.stern
+  rise = length * heading.cos() * slant.sin() + built.hull.sheer * slant.cos()
+  expect (bow.0 - (starboard.0 + port.0) / 2.0).is_near(length * heading.sin(), 0.2)
+  expect ((starboard.1 + port.1) / 2.0 - bow.1).is_near(rise, 0.2)
+  if reading.heading % 180 != 90 { expect (starboard.0 > port.0) == (heading.cos() > 0.0) }
+
+  shapes = Camera { heading: F64(reading.heading), tilt }.shapes(built)
+  expect tab.count(css("{picture} polygon")) == shapes.size
+  expect tab.attribute(css("{picture} polygon:last-child"), "points") == shapes.last()?.points
+}
+
+pub fn middle_of(box: BoundingBox) -> (F64, F64) {
+  (box.x + box.width / 2.0, box.y + box.height / 2.0)
 }

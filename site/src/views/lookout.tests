@@ -1,5 +1,5 @@
 import test_tabs { BrowserTab, css, open_tab }
-import ../helpers { answer, lights_in_the_dark, reload_after_missing, revealed }
+import ../helpers { answer, expect_model, lights_in_the_dark, reload_after_missing, revealed }
 import ../rules/fleet { Vessel }
 import ../rules/helpers as rule_helpers { textbook_lights }
 import ../rules/sighting { Reading }
@@ -25,7 +25,7 @@ fn lamps_expected(truth: Reading) -> List<Text> {
   truth.dots().map(dot => "{dot.color.name} translate({F64(dot.right) / 1000.0} {-dot.height})")
 }
 
-test "from every side, the night shows a vessel's lights, and nothing else that tells her apart" {
+test "from every side, the night shows nothing of a vessel but her lights, and dawn her hull" {
   set_time_limit(120s)
   vessel = Vessel.all[each(0..Vessel.all.size)]
   tab = open_tab("/")
@@ -39,6 +39,7 @@ test "from every side, the night shows a vessel's lights, and nothing else that 
     truth = revealed(tab)
     expect lights == textbook_lights(truth) and lamps == lamps_expected(truth)
     expect lamps_drawn(tab) == lamps
+    expect_model(tab, ".sea .hull", truth)
     unmet.retain(it => it.vessel != truth.vessel or textbook_lights(it) != lights)
   }
 

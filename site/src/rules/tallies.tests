@@ -29,3 +29,10 @@ test "an angle is missed only where the heading was wrong, on a vessel under way
 expect overall(evening).percent_right() == 16 and overall([]).percent_right() is none
 expect aspect_of(70) == :starboard_beam and aspect_of(65) == :starboard_quarter
 expect aspect_of(200) == :bow and aspect_of(205) == :port_bow
+
+test "each angle is named for the side that's turned to the viewer" {
+  expect [180, 135, 90, 45, 0, 315, 270, 225].map(heading => aspect_of(heading).label) == [
+    "Bow", "Starboard bow", "Starboard beam", "Starboard quarter", "Stern", "Port quarter",
+    "Port beam", "Port bow",
+  ]
+}

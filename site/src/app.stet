@@ -4,6 +4,8 @@ import widgets/dialog
 import widgets/tabs
 import ./commands
 import ./drill
+import ./rules/watch { Watch }
+import ./saved
 import ./screens { Screen }
 import ./views/help { Help }
 import ./views/lights { Glows }
@@ -13,6 +15,16 @@ import ./views/sea { DawnGradients }
 import ./views/study { Study }
 
 const config = site.Config { base: "./" }
+
+// Whichever handler does it, the logbook is cleared only after she has said yes, and it's given
+// only an answer that the watch has just taken.
+claim before saved.clear() { dialog.confirm returned true }
+
+claim before saved.record(attempt) {
+  any Watch.answer returned taken { taken == attempt }
+}
+
+claim never uses Storage.set except [saved.clear, saved.record, saved.set_letters]
 
 // On a phone she scrolls down to answer, and what comes next is read from the top.
 task return_to_top {

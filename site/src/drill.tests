@@ -1,7 +1,13 @@
 import test_tabs { BrowserTab, css, open_tab }
 import ./helpers {
-  answer, answer_rightly, go_on, heading_shown, lights_in_the_dark, turn_to, verdict,
+  answer, answer_rightly, expect_model, go_on, heading_shown, lights_in_the_dark, revealed, turn_to,
+  verdict,
 }
+import ./rules/helpers as rule_helpers {
+  every_reading, fits_textbook, plain_troubles, textbook_lights,
+}
+import ./rules/troubles { Attempt }
+import ./words
 
 with test_tabs
 
@@ -106,4 +112,95 @@ test "later questions cluster on a miss and its lookalike, and say why" {
   expect reasons.size == 2
   expect reasons.has("white over white over green: This came back because you misread its pattern.")
   expect reasons.has("white over green: This came up because you took other lights for it.")
+}
+
+// She gets one heading in five wrong, and one type. Otherwise she gives some reading that fits,
+// which is seldom the real one.
+fn student_answer(lights: Str, round: Size) -> Reading {
+  fitting = every_reading().filter(it => textbook_lights(it) == lights)
+  good = fitting[round * 37 % fitting.size]
+  match round % 5 {
+    0 => Reading { ..good, heading: compass.turned(good.heading, 27) }
+    2 => Reading { ..good, vessel: Vessel.all[(Int(good.vessel) + 3) % 8] }
+    else => good
+  }
+}
+
+fn textbook_headline(it: Attempt) -> Str {
+  if fits_textbook(it) {
+    return if it.answer.vessel == it.truth.vessel { "Well read" } else { "That fits too" }
+  }
+
+  lights = textbook_lights(it.truth)
+  could_fit = every_reading()
+    .any(other => other.vessel == it.answer.vessel and textbook_lights(other) == lights)
+  if could_fit { "Not on that heading" } else { "Not that type" }
+}
+
+// Whether the reason that's given for a question is true of this earlier miss.
+fn explains(why: Str, asked: Reading, miss: Attempt) -> Bool {
+  match why {
+    "This came back because you misread its pattern." =>
+      textbook_lights(asked) == textbook_lights(miss.truth)
+    "This came up because you took other lights for it." =>
+      textbook_lights(asked) == textbook_lights(miss.answer)
+    "This came up because you misjudged its angle." => compass.degrees_apart(
+      asked.heading, miss.truth.heading,
+    ) <= 20 and miss.answer.heading != miss.truth.heading
+    else => false
+  }
+}
+
+fn expect_recap(tab: BrowserTab, attempts: [Attempt]) {
+  expect tab.is_visible("Eight bells: {attempts.count(fits_textbook)} of 8 read right")
+  for i, it in attempts {
+    card = ".report li:nth-child({i + 1})"
+    expect tab.texts(css("{card} b"))
+      == ["{it.truth.vessel.label} on {it.truth.heading.zero_pad(3)}°"]
+    expect tab.count(css("{card} .right")) == if fits_textbook(it) { 1 } else { 0 }
+    expect tab.attribute(css("{card} .sea"), "aria-label")
+      == "{it.truth.vessel.label} at dawn, showing {textbook_lights(it.truth)}"
+    expect_model(tab, "{card} .hull", it.truth)
+  }
+}
+
+test "all through an evening, the page agrees with the textbook and a plain list of her answers" {
+  set_time_limit(240s)
+  tab = open_tab("/")
+  var attempts = List<Attempt>(), reasons = Set<Text>(), reviews = 0
+  for round in 0..64 {
+    lights = lights_in_the_dark(tab)
+    if attempts.last() is some(last) { expect lights != textbook_lights(last.truth) }
+    given = student_answer(lights, round)
+    answer(tab, given.vessel.label, given.heading)
+    it = Attempt { truth: revealed(tab), answer: given }
+    expect verdict(tab) == textbook_headline(it)
+    expect tab.count(css("#verdict .right")) == if fits_textbook(it) { 1 } else { 0 }
+    expect tab.texts(css(".caption"))
+      == ["{it.truth.vessel.label}, {words.pointing(it.truth.heading)}"]
+    expect tab.texts(css(".reminder")) == [words.lesson(it)]
+    for why in tab.texts(css(".why")) {
+      newest = plain_troubles(attempts).reversed()
+      expect newest[..min(newest.size, 5)].any(trouble => explains(why, it.truth, trouble.miss))
+      reasons.add(why)
+      reviews += 1
+    }
+
+    attempts.push(it)
+    go_on(tab)
+    if attempts.size % 8 == 0 {
+      expect_recap(tab, attempts[attempts.size - 8..])
+      go_on(tab)
+    }
+  }
+
+  expect reasons.size == 3 and 28 <= reviews <= 52
+  expect Set.of(attempts.map(it => it.truth.vessel)).size == 8
+  expect Set.of(attempts.map(it => textbook_headline(it))).size == 4
+  tab.click("Logbook")
+  open = plain_troubles(attempts).reversed()
+  percent = attempts.count(fits_textbook) * 100 / 64
+  expect tab.texts(css(".stats dd")) == ["64", "{percent}%", "{open.size}"]
+  expect tab.texts(css(".mix-up b")) == open.map(it => words.label_and_heading(it.miss.truth))
+  expect tab.texts(css(".owed")).map(it => it.contains("1 more")) == open.map(it => it.owed == 1)
 }

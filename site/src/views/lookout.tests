@@ -45,3 +45,23 @@ test "from every side, the night shows nothing of a vessel but her lights, and d
 
   expect unmet == []
 }
+
+test "on a small phone, the tallest and the widest lights are in the window, and nothing covers them" {
+  set_time_limit(120s)
+  wanted =
+    each(Reading { vessel: :schooner, heading: 0 }, Reading { vessel: :anchored_ship, heading: 90 })
+  tab = open_tab("/")
+  tab.resize(340, 640)
+  for _ in 0..30 {
+    reload_after_missing(tab, wanted)
+    if lights_in_the_dark(tab) == textbook_lights(wanted) { break }
+  }
+
+  expect lights_in_the_dark(tab) == textbook_lights(wanted)
+  (sea, top) = (tab.bounding_box(css(".sea")), tab.bounding_box(css(".window-top")))
+  for bulb in tab.bounding_boxes(css(".sea .bulb")) {
+    expect sea.x < bulb.x and bulb.x + bulb.width < sea.x + sea.width
+    expect top.y + top.height < bulb.y
+      and bulb.y + bulb.height < tab.bounding_box(css(".caption")).y
+  }
+}

@@ -1,0 +1,109 @@
+// Opens the built site, whose folder is in SITE, in Chromium.
+import { spawn } from "node:child_process";
+import { once } from "node:events";
+import { mkdtemp, readFile, rm } from "node:fs/promises";
+import { createServer } from "node:http";
+import { tmpdir } from "node:os";
+import { extname, join } from "node:path";
+
+function serveSite() {
+  const types = { ".html": "text/html", ".css": "text/css", ".js": "text/javascript" };
+  return createServer(async (request, response) => {
+    const path = new URL(request.url, "http://site").pathname.replace(/\/$/, "/index.html");
+    const body = await readFile(join(process.env.SITE, path)).catch(() => null);
+    response.writeHead(body ? 200 : 404, { "content-type": types[extname(path)] ?? "text/plain" });
+    response.end(body);
+  }).listen(0, "127.0.0.1");
+}
+
+// Chromium is driven through a pipe, on which each message is JSON that ends with a zero byte.
+function startChromium(profile) {
+  const flags = [
+    "--headless",
+    "--remote-debugging-pipe",
+    `--user-data-dir=${profile}`,
+    "--disable-background-networking",
+    "--disable-dev-shm-usage",
+    "--force-color-profile=srgb",
+    "--force-prefers-reduced-motion",
+  ];
+
+  // Chromium can't have its sandbox as root. It opens nothing here but this site.
+  if (process.getuid?.() === 0 || process.env.STET_NO_BROWSER_SANDBOX) flags.push("--no-sandbox");
+  const program = process.env.CHROME_PATH ?? process.env.CHROME ?? "chromium";
+  const child = spawn(program, flags, { stdio: ["ignore", "ignore", "ignore", "pipe", "pipe"] });
+  const waiting = [];
+  let unread = "";
+  child.stdio[4].setEncoding("utf8").on("data", (text) => {
+    const messages = (unread + text).split("\0");
+    unread = messages.pop();
+    for (const message of messages.map((it) => JSON.parse(it))) waiting[message.id]?.(message);
+  });
+
+  const send = (method, params = {}, sessionId) =>
+    new Promise((resolve, reject) => {
+      const id = waiting.length;
+      waiting.push(({ result, error }) => (error ? reject(Error(error.message)) : resolve(result)));
+      child.stdio[3].write(JSON.stringify({ id, method, params, sessionId }) + "\0");
+    });
+  return { child, send };
+}
+
+async function openPage(chromium, url) {
+  const { targetId } = await chromium.send("Target.createTarget", { url: "about:blank" });
+  const { sessionId } = await chromium.send("Target.attachToTarget", { targetId, flatten: true });
+  const send = (method, params) => chromium.send(method, params, sessionId);
+
+  // This calls a function in the page, and then lets the page draw.
+  async function run(code, ...args) {
+    const expression = `Promise.resolve((${code})(...${JSON.stringify(args)})).then(
+      (value) => new Promise((done) => requestAnimationFrame(() => setTimeout(done, 0, value))))`;
+    const call = { expression, awaitPromise: true, returnByValue: true };
+    const reply = await send("Runtime.evaluate", call);
+    if (reply.exceptionDetails) throw Error(reply.exceptionDetails.exception.description);
+    return reply.result.value;
+  }
+
+  const screen = { width: 1200, height: 900, deviceScaleFactor: 1, mobile: false };
+  await send("Emulation.setDeviceMetricsOverride", screen);
+  await send("Page.navigate", { url });
+
+  // A call that's made while the blank page is being replaced can fail.
+  const isDrawn = () => document.readyState === "complete" && !!document.querySelector("main");
+  while (!(await run(isDrawn).catch(() => false)));
+  return {
+    run,
+    screenshot: async () => (await send("Page.captureScreenshot")).data,
+    click: (label) =>
+      run((text) => {
+        const controls = [...document.querySelectorAll("button, label, [role=tab]")];
+        controls.find((it) => it.textContent.trim() === text).click();
+      }, label),
+    async pressWithShift(key) {
+      for (const type of ["keyDown", "keyUp"]) {
+        await send("Input.dispatchKeyEvent", { type, key, modifiers: 8 });
+      }
+    },
+  };
+}
+
+export async function withPage(check) {
+  const server = serveSite();
+  await once(server, "listening");
+  const profile = await mkdtemp(join(tmpdir(), "boat-lights-"));
+  const chromium = startChromium(profile);
+  const ended = once(chromium.child, "exit");
+  const watchdog = setTimeout(() => chromium.child.kill(), 300_000);
+  try {
+    await Promise.race([
+      openPage(chromium, `http://127.0.0.1:${server.address().port}/`).then(check),
+      ended.then(() => Promise.reject(Error("Chromium ended, or took too long"))),
+    ]);
+  } finally {
+    clearTimeout(watchdog);
+    chromium.child.kill();
+    server.close();
+    await ended;
+    await rm(profile, { recursive: true, force: true, maxRetries: 10 });
+  }
+}

@@ -144,9 +144,10 @@ fn explains(why: Str, asked: Reading, miss: Attempt) -> Bool {
       textbook_lights(asked) == textbook_lights(miss.truth)
     "This came up because you took other lights for it." =>
       textbook_lights(asked) == textbook_lights(miss.answer)
-    "This came up because you misjudged its angle." => compass.degrees_apart(
-      asked.heading, miss.truth.heading,
-    ) <= 20 and miss.answer.heading != miss.truth.heading
+    "This came up because you misjudged its angle." => {
+      is_near = compass.degrees_apart(asked.heading, miss.truth.heading) <= 20
+      is_near and miss.answer.heading != miss.truth.heading
+    }
     else => false
   }
 }
@@ -167,7 +168,7 @@ fn expect_recap(tab: BrowserTab, attempts: [Attempt]) {
 test "all through an evening, the page agrees with the textbook and a plain list of her answers" {
   set_time_limit(240s)
   tab = open_tab("/")
-  var attempts = List<Attempt>(), reasons = Set<Text>(), reviews = 0
+  var attempts = List<Attempt>(), reasons = Set<Text>(), ages = List<Int>()
   for round in 0..64 {
     lights = lights_in_the_dark(tab)
     if attempts.last() is some(last) { expect lights != textbook_lights(last.truth) }
@@ -181,9 +182,9 @@ test "all through an evening, the page agrees with the textbook and a plain list
     expect tab.texts(css(".reminder")) == [words.lesson(it)]
     for why in tab.texts(css(".why")) {
       newest = plain_troubles(attempts).reversed()
-      expect newest[..min(newest.size, 5)].any(trouble => explains(why, it.truth, trouble.miss))
+      age = newest.find_where(trouble => explains(why, it.truth, trouble.miss))
+      ages.push(age else panic("no open miss explains this review"))
       reasons.add(why)
-      reviews += 1
     }
 
     attempts.push(it)
@@ -194,7 +195,8 @@ test "all through an evening, the page agrees with the textbook and a plain list
     }
   }
 
-  expect reasons.size == 3 and 28 <= reviews <= 52
+  expect reasons.size == 3 and 28 <= ages.size <= 52
+  expect ages.all(age => age < 5) and Set.of(ages).size >= 3
   expect Set.of(attempts.map(it => it.truth.vessel)).size == 8
   expect Set.of(attempts.map(it => textbook_headline(it))).size == 4
   tab.click("Logbook")
@@ -203,4 +205,34 @@ test "all through an evening, the page agrees with the textbook and a plain list
   expect tab.texts(css(".stats dd")) == ["64", "{percent}%", "{open.size}"]
   expect tab.texts(css(".mix-up b")) == open.map(it => words.label_and_heading(it.miss.truth))
   expect tab.texts(css(".owed")).map(it => it.contains("1 more")) == open.map(it => it.owed == 1)
+}
+
+test "a student who misses nothing is shown vessels from all round, and never a review" {
+  set_time_limit(120s)
+  tab = open_tab("/")
+  var headings = Set<Int>()
+  for round in 1..=40 {
+    answer_rightly(tab)
+    expect tab.count(css("#verdict .right")) == 1 and tab.count(css(".why")) == 0
+    headings.add(revealed(tab).heading)
+    go_on(tab)
+    if round % 8 == 0 {
+      expect tab.is_visible("A clean watch. Nothing got past you.")
+      go_on(tab)
+    }
+  }
+
+  expect headings.size >= 15 and headings.has(180)
+  for quarter in 0..4 { expect headings.any(it => it / 90 == quarter and it != 180) }
+}
+
+test "clearing the logbook starts a new watch, with a blank answer" {
+  tab = open_tab("/")
+  answer(tab, "Trawler", 90)
+  tab.click("Logbook")
+  tab.click("Clear the logbook")
+  tab.click("Clear it")
+  tab.click("Go on watch")
+  expect tab.is_visible("Sighting 1 of 8") and tab.count(css(".bells .wrong")) == 0
+  expect tab.is_disabled("Name a type first") and heading_shown(tab) == "000°"
 }

@@ -1,4 +1,4 @@
-import test_tabs { BrowserTab, css, open_tab }
+import test_tabs { BoundingBox, BrowserTab, css, open_tab }
 import ../helpers { answer, expect_model, lights_in_the_dark, reload_after_missing, revealed }
 import ../rules/fleet { Vessel }
 import ../rules/helpers as rule_helpers { textbook_lights }
@@ -63,5 +63,30 @@ test "on a small phone, the tallest and the widest lights are in the window, and
     expect sea.x < bulb.x and bulb.x + bulb.width < sea.x + sea.width
     expect top.y + top.height < bulb.y
       and bulb.y + bulb.height < tab.bounding_box(css(".caption")).y
+  }
+}
+
+// Otherwise a student could learn to tell them apart by something that isn't there at sea.
+test "a lone white light looks just the same, whichever vessel it's on" {
+  set_time_limit(120s)
+  tab = open_tab("/")
+  var unmet: List<Vessel> = [:sailboat, :motorboat, :ship, :anchored_boat]
+  var pictures = List<List<BoundingBox>>()
+  for _ in 0..60 {
+    reload_after_missing(tab, Reading { vessel: unmet.first() else break, heading: 45 })
+    if lights_in_the_dark(tab) != "a lone white light" { continue }
+    pictures.push(tab.bounding_boxes(css(".sea .lamp *")))
+    answer(tab, "Sailboat", 0)
+    met = revealed(tab).vessel
+    unmet.retain(it => it != met)
+  }
+
+  expect unmet == []
+  for picture in pictures {
+    for i, box in picture {
+      first = pictures[0][i]
+      expect box.x.is_near(first.x, 0.1) and box.y.is_near(first.y, 0.1)
+      expect box.width.is_near(first.width, 0.1)
+    }
   }
 }

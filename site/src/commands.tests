@@ -55,4 +55,6 @@ test "letters beside the lamps are remembered" {
   tab.click("Put a letter beside each lamp")
   tab.reload()
   expect tab.texts(css(".sea .letter")) == ["W", "W", "G"]
+  answer(tab, "Ship", 270)
+  expect tab.texts(css(".swatch .letter")) == ["W", "W", "G", "W", "W", "R"]
 }

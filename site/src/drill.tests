@@ -159,6 +159,12 @@ fn expect_recap(tab: BrowserTab, attempts: [Attempt]) {
     expect tab.texts(css("{card} b"))
       == ["{it.truth.vessel.label} on {it.truth.heading.zero_pad(3)}°"]
     expect tab.count(css("{card} .right")) == if fits_textbook(it) { 1 } else { 0 }
+    expect tab.texts(css("{card} p"))[0] == match textbook_headline(it) {
+      "Well read" => "Well read"
+      "That fits too" => "You said {words.a_vessel(it.answer.vessel)}, which fits too"
+      else => "You said {words.vessel_on_heading(it.answer)}"
+    }
+
     expect tab.attribute(css("{card} .sea"), "aria-label")
       == "{it.truth.vessel.label} at dawn, showing {textbook_lights(it.truth)}"
     expect_model(tab, "{card} .hull", it.truth)

@@ -1,5 +1,8 @@
 import test_tabs { BrowserTab, css, open_tab }
-import ../helpers { answer, go_on, heading_shown, lamp_colors, lights_in_the_dark, verdict }
+import ../helpers {
+  answer, go_on, heading_shown, lamp_colors, lights_in_the_dark, reload_after_missing, verdict,
+}
+import ../rules/sighting { Reading }
 
 with test_tabs
 
@@ -15,6 +18,10 @@ test "a wrong heading is shown beside the truth, with the headings that would ha
     == ["You saw white over white over green", "Your answer would show white over white over red"]
   expect lamp_colors(tab, ".swatch:first-child .lamp") == ["white", "white", "green"]
   expect lamp_colors(tab, ".swatch:last-child .lamp") == ["white", "white", "red"]
+  expect tab.attribute(css(".swatch:first-child .lamp-green"), "transform")
+    == "translate(-71.473 -58)"
+  expect tab.attribute(css(".swatch:last-child .lamp-red"), "transform") == "translate(74 -58)"
+  expect tab.texts(css(".fitting figcaption"))[0].starts_with("Your model.")
   expect tab.texts(css(".facts li")) == ["Ship 070° to 175°"]
   expect tab.attribute(css(".bow"), "transform") == "rotate(270)"
 
@@ -29,6 +36,7 @@ test "after a wrong type, the real vessel is shown, and she can be looked over" 
   expect explanation(tab)
     == "She was a ship on 130°. You said an anchored ship, which never shows that pattern."
   expect tab.attribute(css(".bow"), "transform") == "rotate(130)"
+  expect tab.texts(css(".fitting figcaption"))[0].starts_with("The real vessel.")
   tab.click("Look her over")
   expect tab.is_checked("Ship") and heading_shown(tab) == "130°"
   tab.click("Drill")
@@ -61,4 +69,21 @@ test "any valid reading of a lone white light is accepted" {
     "Ship 295° through north to 065°",
     "Anchored boat any heading",
   ]
+
+  // The band is for the type that she named. It ends at 67.5°, or goes all the way round.
+  band = tab.attribute(css(".band"), "d") else ""
+  expect band.ends_with(if reading.0 == "Anchored boat" { " -7.4 -168.8" } else { " 156.1 -64.7" })
+}
+
+test "two white lights in line are accepted from either end, and each end gets a band" {
+  tab = open_tab("/")
+  for _ in 0..30 {
+    reload_after_missing(tab, Reading { vessel: :anchored_ship, heading: 0 })
+    if lights_in_the_dark(tab) == "white over white, in line" { break }
+  }
+
+  answer(tab, "Anchored ship", each(0, 180))
+  expect verdict(tab) == "Well read"
+  expect tab.texts(css(".facts li")) == ["Anchored ship 000° or 180°"]
+  expect tab.count(css(".band")) == 2
 }

@@ -53,6 +53,9 @@ test "the rose shows which angles were misjudged" {
   expect tab.texts(css(".petal.lost text")) == ["0/1", "Port bow"]
   expect tab.attribute(css(".petal.shaky .score"), "transform")?.starts_with("translate(72.0 ")
     == true
+
+  // The starboard beam's petal starts at 67.5°, at a radius of 100.
+  expect tab.attribute(css(".petal.shaky path"), "d")?.starts_with("M 92.4 -38.3 ") == true
 }
 
 test "the patterns to master are listed from the newest, with what's owed on each" {

@@ -8,6 +8,11 @@ test "one vessel is chosen at a time" {
   expect tab.is_checked("Motorboat")
   tab.click("Trawler")
   expect tab.is_checked("Trawler") and not tab.is_checked("Motorboat")
+  expect tab.texts(css("legend small, .console h3, .reminder")) == [
+    "Trawling and making way",
+    "Her lamps, under Rule 26(b)",
+    "Green over white, trawling at night. The lowest light tells you her heading.",
+  ]
 }
 
 test "without daylight there's nothing to see but the lamps" {
@@ -45,4 +50,19 @@ test "the model lights only the lamps, and the arcs, that face the viewer" {
   // The green arc runs from the bow to 112.5°, at a radius of 126.
   green_arc = tab.attribute(css(".arc.lamp-green"), "d") else ""
   expect green_arc.starts_with("M 0.0 -126.0 ") and green_arc.ends_with(" 116.4 48.2 L 0 0 Z")
+
+  // The red one runs from 247.5° to the bow, and the sternlight's fills the gap.
+  red_arc = tab.attribute(css(".arc.lamp-red"), "d") else ""
+  expect red_arc.starts_with("M -116.4 48.2 ") and red_arc.ends_with("0.0 -126.0 L 0 0 Z")
+  stern_arc = tab.attribute(css(".arc.lamp-white:not(.ring)"), "d") else ""
+  expect stern_arc.starts_with("M 116.4 48.2 ") and stern_arc.ends_with(" -116.4 48.2 L 0 0 Z")
+}
+
+test "a model that's coming straight on has her green lamp on the viewer's left" {
+  tab = open_study()
+  for _ in 0..2 { tab.press_in(model, "shift+right") }
+  for (color, across) in [("green", -16.0), ("red", 16.0)] {
+    place = tab.attribute(css(".model-lamp.lamp-{color}"), "cx")?.to_float() else panic("no place")
+    expect place.is_near(across, 0.01)
+  }
 }

@@ -12,7 +12,7 @@ const opening = Question { truth: Reading { vessel: :ship, heading: 130 } }
 // This many throws make it all but certain that one of them has new lights.
 const throw_count = 24
 
-pub var current = Watch(if saved.attempts.is_empty() { opening } else { next_question(none) })
+pub var current = Watch(first_question())
 pub var vessel: Vessel? = none
 pub var heading: Heading = 0
 
@@ -28,14 +28,14 @@ pub fn call_dawn() {
 
 pub fn move_on() {
   if settle.running or @current.stage == :night { return }
-  @current.move_on(next_question(sighting.pattern_of(@current.dots())))
+  @current.move_on(next_question(lights_on_show()))
   clear_answer()
   settle()
 }
 
 pub fn start_afresh() {
   saved.clear()
-  @current = Watch(next_question(none))
+  @current = Watch(next_question(lights_on_show()))
   clear_answer()
 }
 
@@ -51,7 +51,14 @@ action settle() {
   await sleep(400ms)
 }
 
-fn next_question(last_seen: Pattern?) -> Question {
+fn first_question() -> Question {
+  latest = saved.attempts.last() else return opening
+  next_question(latest.truth.pattern())
+}
+
+fn lights_on_show() -> Pattern { sighting.pattern_of(@current.dots()) }
+
+fn next_question(last_seen: Pattern) -> Question {
   questions.next(saved.open_troubles, last_seen, List.filled_by(throw_count, _ => throw_dice()))
 }
 

@@ -242,3 +242,14 @@ test "clearing the logbook starts a new watch, with a blank answer" {
   expect tab.is_visible("Sighting 1 of 8") and tab.count(css(".bells .wrong")) == 0
   expect tab.is_disabled("Name a type first") and heading_shown(tab) == "000°"
 }
+
+test "a reload at dawn doesn't ask the lights that were just revealed" {
+  set_time_limit(120s)
+  tab = open_tab("/")
+  for _ in 0..12 {
+    lights = lights_in_the_dark(tab)
+    answer(tab, if lights.starts_with("green over") { "Sailboat" } else { "Trawler" }, 0)
+    tab.reload()
+    expect lights_in_the_dark(tab) != lights
+  }
+}

@@ -101,15 +101,11 @@ pub fn revealed(tab: BrowserTab) -> Reading {
 // A test can't choose the page's random numbers, so this starts a watch with a logbook in which
 // she has missed these lights. It's then likely to open with them.
 pub fn reload_after_missing(tab: BrowserTab, truth: Reading) {
-  answer = Reading {
-    vessel: if truth.vessel == :trawler { :schooner } else { :trawler },
-    heading: truth.heading,
-  }
+  other = Reading { ..truth, vessel: if truth.vessel == :trawler { :schooner } else { :trawler } }
 
-  tab.store(:local, "boat-lights.logbook", json.encode(Logbook {
-    attempts: [Attempt { truth, answer }],
-  }))
-
+  // The lights of her latest answer would be passed over, so she has read some others since.
+  attempts = [Attempt { truth, answer: other }, Attempt { truth: other, answer: other }]
+  tab.store(:local, "boat-lights.logbook", json.encode(Logbook { attempts }))
   tab.reload()
 }
 

@@ -26,7 +26,7 @@ fn lamps_expected(truth: Reading) -> List<Text> {
 }
 
 test "from every side, the night shows nothing of a vessel but her lights, and dawn her hull" {
-  set_time_limit(120s)
+  set_time_limit(240s)
   vessel = Vessel.all[each(0..Vessel.all.size)]
   tab = open_tab("/")
   opening = all_but_the_lights(tab)

@@ -13,10 +13,12 @@ green.
 
 It's written in Stet, whose pages are experimental, and it has been tried only in Chromium.
 
-    stet run --watch    # serves it at http://127.0.0.1:8080
-    stet test           # runs the tests, some of which need Chromium
-    stet prove          # proves the claims
-    stet release        # writes the site to site/dist
+    stet run --watch          # serves it at http://127.0.0.1:8080
+    stet test --scripts       # runs the tests, some of which need Chromium
+    stet prove                # proves the claims
+    stet release --scripts    # writes the site to site/dist
+
+Without `--scripts`, nothing checks the colors in which the lamps are painted.
 
 ## The rules that it keeps
 
@@ -24,6 +26,7 @@ It's written in Stet, whose pages are experimental, and it has been tried only i
 2. Every type and heading that fits the visible pattern is accepted.
 3. An ambiguous view never counts against another valid reading.
 4. Later questions cluster around the patterns, lookalikes and angles that were missed.
+5. The night shows nothing of a vessel but her dots, and dawn shows the hull that carries them.
 
 Where the brief was silent, these were decided:
 
@@ -38,38 +41,71 @@ Where the brief was silent, these were decided:
   answers are marked by this fleet. Hulls and sails never hide a lamp.
 - **A missed pattern** stays open until it has been read right twice. While any is open, about two
   questions in three review the five newest: the pattern itself, the lights of the wrong answer, or
-  a vessel at the misjudged angle. The lights that were just revealed are passed over.
+  a vessel at the misjudged angle. The lights that were just revealed are passed over, even after a
+  reload, so straight after a lone miss it's nearer one question in two.
 - **The logbook** keeps the last 500 answers in the browser, and any older miss that's still open.
   A reload keeps those, and starts a new watch.
 
 ## What's proved
 
-These hold for every input. The claims are in site/src/rules/.
+These hold for every input. The claims are in site/src/rules/, and the last one's in app.stet. No
+claim says what's drawn, so each proof stops at the values that the views are given.
 
-- The dots of a sighting are just those lamps whose arcs hold the viewer, and the arcs are those of
-  Rule 21. Both sidelights mean that she's coming straight at you, green alone that she's pointing
-  to your right, and red alone to your left.
-- An answer is accepted if and only if it makes the same pattern. So one that would draw the same
-  dots is always accepted, any lone white light is as good as another, and one that would show
-  other colors is refused. The type is called wrong only if it fits on no heading.
-- An accepted answer is never counted as a miss or a misjudged angle, and never opens a pattern to
-  review or adds to what's owed on one. A miss always opens one.
-- A question that's asked as a review is within 20° of an open miss or of its wrong answer. Unless
-  it's about the angle, it has the same vessel and pattern too.
-- A watch takes one answer to each question.
+- **The lights.** The dots of a sighting are just those lamps whose arcs hold the viewer, and the
+  arcs are those of Rule 21. Both sidelights mean that she's coming straight at you, green alone
+  that she's pointing to your right, and red alone to your left. On every heading, each vessel's
+  colors from the top down are those of a table that was written from the Rules. Where the dots go
+  from left to right is only tested.
+- **Marking.** A pattern is read from the dots as it's defined above, and an answer is accepted if
+  and only if it makes the same one. So an answer that would draw the same dots is always accepted,
+  any lone white light is as good as another, and one that would show other colors is refused. With
+  a sidelight in sight, an accepted answer has the right type, and never crosses the wrong way. The
+  type is called wrong only if it fits on no heading.
+- **Misses.** A miss leaves two right readings owed on its pattern, and each takes one off. No other
+  answer changes what's owed, even when it pushes an old one out of a full logbook. An accepted
+  answer is never counted as a miss or a misjudged angle, and never opens a pattern to review. That
+  the open misses stay in order is proved for one answer, and only tested for a whole logbook.
+- **Reviews.** Each question comes from one throw of some dice. While a miss is open, a throw asks
+  a review unless its first die is a multiple of three, and the other dice choose among the five
+  newest misses, and among the pattern, the lookalike and the angle. A review is within 20° of that
+  miss or of its wrong answer. Unless it's about the angle, it has the same vessel and pattern too.
+  A throw is passed over only if it repeats the last lights, and those are asked again only if every
+  throw does. That the page throws fair dice, and passes the right misses and lights, is only tested.
+- **A watch** takes one answer to each question, marks it by the dots that it gave out, and ends
+  after eight. It doesn't give out the vessel until dawn, and the compiler stops a view from reading
+  her sooner. A view could still guess from the dots, so what the night shows is tested as well.
+- **The logbook's counts** of sightings and misses, in all, by type and by angle, and of the types
+  that each vessel was taken for, are those of her saved answers. 100% means that she missed none.
+- **Saving.** Whichever handler does it, the logbook is cleared only after a yes in a dialog, and is
+  given only an answer that the watch has just taken. This rests on Stet's experimental model of a
+  page. That every answer does get saved is only tested.
+
+## What's checked as it runs
+
+A saved logbook that can't be read, such as one with an impossible heading, is set aside, and she
+starts an empty one. Misses that were carried over from older answers are dropped if they make no
+sense. An index or a number's range that the compiler couldn't prove is checked when it's used.
 
 ## What's only tested
 
-- That each vessel carries the right lamps, and that a pattern is read correctly from the dots. All
-  576 views are compared with a table that was written by hand.
-- That no two dots merge, and that the models are projected just as the dots are.
-- How often reviews come, that two right readings clear a miss, and the logbook's breakdown by type
-  and angle.
-- The ranges of headings that are listed at dawn.
-- All that's drawn, saved or handled: the dots and arcs, dragging and touch, the keys, two tabs at
-  once, damaged or full storage, and a phone's width.
+- **In all 576 views:** the words for the pattern, against a table that was written by hand; that no
+  two dots merge; that the models are projected just as the dots are; the ranges of headings that
+  are listed at dawn; and the lesson that follows a wrong heading.
+- **On the page, for each vessel from four sides:** that the night has her dots in their places, and
+  is otherwise the same for all of them. A lone white light is drawn alike whoever carries it.
+- **On the page, for each vessel on eight headings:** that the hull by daylight and the model on the
+  card point along her heading. Each lamp has a part of its model to hang on.
+- **In screenshots of the built site** (site/test/lamp_colors.mjs): that each vessel's lamps and
+  their glows come out white, red and green in the right order, from four sides, on a dark sea. It
+  also samples the lamps at dawn, in the swatches and on the model.
+- **Over an evening of 64 questions:** the verdicts, the reasons for reviews, how often those come,
+  the recaps and the list of misses, against a plain model.
+- That fresh questions reach every vessel on every heading.
+- The rest of what's drawn, said, saved or handled: the arcs and bands, the labels and reminders,
+  dragging and touch, the keys, two tabs at once, damaged or full storage, and a phone's width.
 
-The hulls' shapes and the dawn's colors were only looked at.
+The tables of lights were written by this page's programmers, and no instructor has checked them.
+The vessels' looks and the dawn's colors were only looked at.
 
 ## The code
 

@@ -74,8 +74,8 @@ pub spec fn owed_after_all(owed: Int, pattern: Pattern, attempts: [Attempt]) -> 
   owed_after_one(owed_after_all(owed, pattern, attempts[..attempts.size - 1]), pattern, newest)
 }
 
-// Takes up a list that was saved. It's dropped if it was edited, or marked by another fleet's
-// lamps.
+// Takes up a list that was saved. It's dropped if it breaks the claims of Troubles, as it might
+// after a change to the fleet's lamps.
 pub fn Troubles.resumed(saved: [Trouble]) -> Troubles {
   spec is_sound = has_no_pattern_twice(saved) and every trouble in saved {
     not trouble.miss.is_right() and 1 <= trouble.owed <= readings_to_clear
@@ -151,6 +151,7 @@ fn credited(trouble: Trouble, seen: Pattern) -> Trouble {
   }
 }
 
+// This is what lets the logbook sum up its oldest answers, and go on from there.
 pub proof fn answers_can_be_split(
   owed: Int,
   pattern: Pattern,

@@ -58,7 +58,7 @@ fn first_question() -> Question {
 
 fn lights_on_show() -> Pattern { sighting.pattern_of(@current.dots()) }
 
-fn next_question(last_seen: Pattern) -> Question {
+fn next_question(last_seen: Pattern?) -> Question {
   questions.next(saved.open_troubles, last_seen, List.filled_by(throw_count, _ => throw_dice()))
 }
 

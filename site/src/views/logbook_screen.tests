@@ -58,6 +58,14 @@ test "the rose shows which angles were misjudged" {
   expect tab.attribute(css(".petal.shaky path"), "d")?.starts_with("M 92.4 -38.3 ") == true
 }
 
+test "a sternlight that's taken for a vessel coming straight on isn't a heading read right" {
+  attempts = [attempt(:sailboat, 0, :trawler, 180), attempt(:sailboat, 45, :trawler, 45)]
+  tab = open_with(json.encode(logbook.Logbook { attempts }))
+  tab.click("Logbook")
+  expect tab.texts(css(".petal.lost text")) == ["0/1", "Stern"]
+  expect tab.texts(css(".petal.sure text")) == ["1/1", "Starboard quarter"]
+}
+
 test "the patterns to master are listed from the newest, with what's owed on each" {
   tab = open_logbook()
   expect tab.texts(css(".mix-up, .troubles figcaption, .owed")) == [

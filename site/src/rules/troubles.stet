@@ -1,6 +1,8 @@
 // What the drill learns from the student's answers: the patterns that she has yet to get the
 // better of.
+import ./compass { Heading }
 import ./fleet { Vessel }
+import ./lamps { Arc }
 import ./marking { Verdict }
 import ./sighting { Pattern, Reading }
 
@@ -31,6 +33,25 @@ pub fn Attempt.is_angle_missed(self) -> Bool {
   seen = @truth.pattern()
   @verdict() == :wrong_heading
     or Vessel.all.all(vessel => Reading { vessel, heading: @answer.heading }.pattern() != seen)
+}
+
+spec fn sidelights_seen(heading: Heading) -> (Bool, Bool) {
+  viewer = compass.viewer_bearing(heading)
+  (Arc.starboard.covers(viewer), Arc.port.covers(viewer))
+}
+
+// Whichever vessel under way she names, her heading is good just when it shows the sidelights that
+// she saw. So she's never praised for taking a stern for a bow, or blamed for the type alone.
+pub proof fn angle_is_judged_by_the_sidelights(attempt: Attempt) {
+  require not attempt.truth.vessel.is_anchored() and not attempt.answer.vessel.is_anchored()
+  claim attempt.is_angle_missed()
+    == (sidelights_seen(attempt.answer.heading) != sidelights_seen(attempt.truth.heading))
+
+  prove every reading: Reading {
+    reading.pattern().colors == sighting.colors_by_the_rules(reading)
+  } by {
+    sighting.lights_follow_the_rules(reading)
+  }
 }
 
 pub const readings_to_clear = 2

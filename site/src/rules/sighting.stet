@@ -102,6 +102,12 @@ pub spec fn colors_by_the_rules(reading: Reading) -> [Color] {
 
 pub proof fn lights_follow_the_rules(reading: Reading) {
   claim reading.pattern().colors == colors_by_the_rules(reading) by { cases reading.vessel }
+
+  // The only lamps that are ever side by side are the two sidelights.
+  claim reading.pattern().is_level_at_foot
+      == (not reading.vessel.is_anchored() and reading.heading == 180) by {
+    cases reading.vessel
+  }
 }
 
 // Says the pattern as a lookout would call it out, such as "white over green".

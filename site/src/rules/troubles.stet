@@ -18,11 +18,13 @@ pub fn Attempt.is_right(self) -> Bool {
 }
 
 // Whether she misjudged the angle of a vessel under way. If she named the wrong type, her heading
-// is still good so long as some vessel would show those lights on it.
+// is still good so long as some vessel would show those lights on it. An anchored boat shows a lone
+// white light on any heading, so she's no excuse for an answer that's under way.
 pub fn Attempt.is_angle_missed(self) -> Bool {
   claim if @is_right() { not result }
   spec is_heading_possible = any vessel: Vessel {
-    Reading { vessel, heading: @answer.heading }.pattern() == @truth.pattern()
+    (@answer.vessel.is_anchored() or not vessel.is_anchored())
+      and Reading { vessel, heading: @answer.heading }.pattern() == @truth.pattern()
   }
 
   claim result
@@ -30,9 +32,14 @@ pub fn Attempt.is_angle_missed(self) -> Bool {
       and (@verdict() == :wrong_heading or not is_heading_possible))
 
   if @is_right() or @truth.vessel.is_anchored() { return false }
+  if @verdict() == :wrong_heading { return true }
   seen = @truth.pattern()
-  @verdict() == :wrong_heading
-    or Vessel.all.all(vessel => Reading { vessel, heading: @answer.heading }.pattern() != seen)
+  for vessel in Vessel.all {
+    if vessel.is_anchored() and not @answer.vessel.is_anchored() { continue }
+    if Reading { vessel, heading: @answer.heading }.pattern() == seen { return false }
+  }
+
+  true
 }
 
 spec fn sidelights_seen(heading: Heading) -> (Bool, Bool) {
@@ -52,6 +59,13 @@ pub proof fn angle_is_judged_by_the_sidelights(attempt: Attempt) {
   } by {
     sighting.lights_follow_the_rules(reading)
   }
+
+  sighting.lights_follow_the_rules(attempt.truth)
+  sighting.lights_follow_the_rules(attempt.answer)
+  sighting.lights_follow_the_rules(Reading {
+    vessel: attempt.truth.vessel,
+    heading: attempt.answer.heading,
+  })
 }
 
 pub const readings_to_clear = 2

@@ -65,6 +65,11 @@ test "each vessel's reminder teaches her own lights" {
   }
 }
 
+test "she isn't told that a motorboat never shows two masthead lights, which Rule 23 allows" {
+  expect explanation(attempt(:ship, 130, :motorboat, 130))
+    == "She was a ship on 130°. You said a motorboat, which in this fleet never shows that pattern."
+}
+
 test "the words for a heading agree with the way that she's drawn" {
   for heading in compass.headings {
     said = pointing(heading)

@@ -70,6 +70,22 @@ test "she isn't told that a motorboat never shows two masthead lights, which Rul
     == "She was a ship on 130°. You said a motorboat, which in this fleet never shows that pattern."
 }
 
+// The Rules let the first of each pair carry the lamps of the second: 25(c), 23(a)(ii) and 30(a).
+const may_also_show: [(Vessel, Vessel)] = [
+  (:sailboat, :schooner), (:motorboat, :ship), (:anchored_boat, :anchored_ship),
+]
+
+test "an answer that only this fleet rules out is told so, and that a real vessel may differ" {
+  for (named, real) in may_also_show {
+    for heading in compass.headings {
+      it = attempt(real, heading, named, heading)
+      if it.is_right() { continue }
+      expect lesson(it).contains(" may ") and lesson(it).contains("but here only the")
+      expect explanation(it).contains("in this fleet")
+    }
+  }
+}
+
 test "the words for a heading agree with the way that she's drawn" {
   for heading in compass.headings {
     said = pointing(heading)

@@ -50,8 +50,7 @@ pub fn explanation(attempt: Attempt) -> Text {
     :fits if attempt.answer == attempt.truth => "{truth}, just as you said."
     :fits => "{truth}. You said {vessel_on_heading(attempt.answer)}, which shows the same pattern."
     :wrong_heading => "{truth}. Your {attempt.answer.vessel.label.lower_ascii()} can show that pattern, but not on {degrees(attempt.answer.heading)}."
-    :wrong_type =>
-      "{truth}. You said {a_vessel(attempt.answer.vessel)}, which never shows that pattern."
+    :wrong_type => "{truth}. You said {a_vessel(attempt.answer.vessel)}, which in this fleet never shows that pattern."
   }
 }
 
@@ -75,11 +74,11 @@ pub table reminder(vessel: Vessel) -> Str {
   :sailboat      => "A sidelight with nothing above it means sail. Only an engine earns a masthead light."
   :schooner      => "Red over green, sailing machine. Any sailing vessel may add this pair, but here only the schooner does."
   :motorboat     => "One white light over a sidelight means power. From astern, only her sternlight shows."
-  :ship          => "Two masthead lights mean a big ship. The lower one is forward, so it points the way she's going."
+  :ship          => "A big ship shows two masthead lights. The lower one is forward, so it points the way she's going. A smaller vessel may show both, but here only the ship does."
   :trawler       => "Green over white, trawling at night. The lowest light tells you her heading."
   :pilot_boat    => "White over red, pilot ahead. The lowest light tells you her heading."
   :anchored_boat => "One white light, the same from all sides. It could as well be a sternlight, so keep clear."
-  :anchored_ship => "Two white lights and no sidelights. The higher one is at her bow."
+  :anchored_ship => "Two white lights and no sidelights. The higher one is at her bow. Any vessel at anchor may show both, but here only the ship does."
 }
 
 // The one thing to remember from a sighting.

@@ -51,7 +51,7 @@ table facts_to_teach(vessel: Vessel) -> (Str, Str) {
   :sailboat      => ("A sidelight with nothing above it means sail.", "Only an engine earns a masthead")
   :schooner      => ("Red over green, sailing", "only the schooner does")
   :motorboat     => ("One white light over a sidelight means power.", "astern, only her sternlight")
-  :ship          => ("Two masthead lights mean a big ship.", "The lower one is forward")
+  :ship          => ("A big ship shows two masthead lights.", "The lower one is forward")
   :trawler       => ("Green over white, trawling", "The lowest light tells you her heading")
   :pilot_boat    => ("White over red, pilot", "The lowest light tells you her heading")
   :anchored_boat => ("One white light, the same from all sides.", "could as well be a sternlight")

@@ -34,7 +34,7 @@ test "after a wrong type, the real vessel is shown, and she can be looked over" 
   tab = open_tab("/")
   answer(tab, "Anchored ship", 270)
   expect explanation(tab)
-    == "She was a ship on 130°. You said an anchored ship, which never shows that pattern."
+    == "She was a ship on 130°. You said an anchored ship, which in this fleet never shows that pattern."
   expect tab.attribute(css(".bow"), "transform") == "rotate(130)"
   expect tab.texts(css(".fitting figcaption"))[0].starts_with("The real vessel.")
   tab.click("Look her over")

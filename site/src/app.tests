@@ -18,6 +18,24 @@ test "every screen fits a small phone, and the verdict isn't hidden behind the s
   }
 }
 
+test "on a phone that's held sideways, the verdict isn't hidden behind the buttons" {
+  tab = open_tab("/")
+  tab.resize(667, 331)
+  answer(tab, "Trawler", 90)
+  wait(1s)
+  told = tab.bounding_box(css("#verdict"))
+  expect told.y + told.height <= tab.bounding_box(css(".onward")).y
+}
+
+test "in a short window, the button that has the focus isn't hidden behind the way on" {
+  tab = open_tab("/")
+  tab.resize(1280, 560)
+  tab.press("5")
+  tab.press("tab")
+  expect tab.is_focused("Turn to port")
+  expect not tab.bounding_box("Turn to port").overlaps(tab.bounding_box(css(".onward")))
+}
+
 test "the drill goes on when the browser can't save" {
   tab = open_tab("/")
   tab.set_storage_full(true)

@@ -1,4 +1,4 @@
-import test_tabs { css, open_tab, wait }
+import test_tabs { BoundingBox, BrowserTab, css, open_tab, wait }
 import ./helpers { answer, go_on, verdict }
 
 with test_tabs
@@ -34,6 +34,46 @@ test "in a short window, the button that has the focus isn't hidden behind the w
   tab.press("tab")
   expect tab.is_focused("Turn to port")
   expect not tab.bounding_box("Turn to port").overlaps(tab.bounding_box(css(".onward")))
+}
+
+// Whether it's all on the screen, and clear of the two things that stay put while the rest scrolls.
+fn is_in_sight(tab: BrowserTab, target: Str, screen: BoundingBox) -> Bool {
+  box = tab.bounding_box(target)
+  -1.0 <= box.y
+    and box.y + box.height <= screen.height + 1.0
+    and not box.overlaps(tab.bounding_box(css(".window")))
+    and not box.overlaps(tab.bounding_box(css(".onward")))
+}
+
+test "in a window of any shape, she sees the lights, the control that she's on, and the verdict" {
+  set_time_limit(240s)
+  (width, height) = each(
+    (340, 640),
+    (390, 700),
+    (568, 280),
+    (667, 331),
+    (740, 300),
+    (760, 520),
+    (844, 340),
+    (768, 950),
+    (1280, 560),
+    (1366, 650),
+  )
+  screen = BoundingBox { x: 0.0, y: 0.0, width: F64(width), height: F64(height) }
+  tab = open_tab("/")
+  tab.resize(width, height)
+  tab.press("5")
+  for key in ["tab", "tab", "shift+tab", "shift+tab", "shift+tab"] {
+    tab.press(key)
+    expect is_in_sight(tab, css(":focus"), screen)
+    expect tab.bounding_boxes(css(".sea .bulb")).all(bulb => bulb.overlaps(screen))
+  }
+
+  expect not tab.overflows_horizontally(css("html"))
+  tab.click("Bring the dawn")
+  wait(1s)
+  expect is_in_sight(tab, css("#verdict"), screen)
+  expect not tab.overflows_horizontally(css("html"))
 }
 
 test "the drill goes on when the browser can't save" {

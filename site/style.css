@@ -149,6 +149,9 @@
   background: var(--background);
 }
 
+/* A control that gets the focus mustn't end up behind it. */
+:root { scroll-padding-bottom: 72px; }
+
 .onward button {
   min-height: 46px;
   font-size: 0.95rem;
@@ -193,6 +196,30 @@
   .caption {
     padding: 12px 8px 6px;
     font-size: 0.9rem;
+  }
+}
+
+/* Held sideways, a phone has no room under the window, so the controls go back beside it. */
+@media (max-width: 760px) and (max-height: 480px) and (orientation: landscape) {
+  :root { scroll-padding-top: 0; }
+
+  .masthead { padding-block: 0; }
+
+  .masthead [role="tablist"] {
+    order: 0;
+    width: auto;
+  }
+
+  .bridge { grid-template-columns: minmax(0, 1fr) minmax(316px, 1fr); }
+
+  .window {
+    top: 8px;
+    height: calc(100dvh - 64px);
+  }
+
+  .window-top {
+    flex-wrap: wrap;
+    row-gap: 2px;
   }
 }
 

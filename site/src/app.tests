@@ -69,7 +69,7 @@ test "in a window of any shape, she sees the lights, the control that she's on, 
     expect tab.bounding_boxes(css(".sea .bulb")).all(bulb => bulb.overlaps(screen))
   }
 
-  expect not tab.overflows_horizontally(css("html"))
+  expect not tab.overflows_horizontally(css("html, .window-top, legend small"))
   tab.click("Bring the dawn")
   wait(1s)
   expect is_in_sight(tab, css("#verdict"), screen)

@@ -1,4 +1,6 @@
 svg {
+  --letter-gap: 6px;
+  --letter-size: 14px;
   display: block;
   width: 100%;
   overflow: visible;

@@ -7,6 +7,7 @@ import ../models/yachts
 import ../rules/compass { Heading }
 import ../rules/fleet { Vessel }
 import ../rules/lamps { Lamp }
+import ./lights { Letter }
 import ./model_view { Shapes }
 
 // The children are drawn flat on the card, as if from above, with north up.
@@ -34,6 +35,7 @@ pub view CompassCard(
     for i, lamp in @lamps.filter(it => it.is_seen(heading)) key i {
       (x, y) = @viewpoint.place(solids.at(F64(lamp.forward), F64(lamp.starboard), F64(lamp.height)))
       <circle class="model-lamp lamp-{lamp.color.name}" cx={x} cy={y} r="3.6"/>
+      <g transform="translate({x} {y})"><Letter color={lamp.color}/></g>
     }
     <text class="you" y="134">"▲ YOU"</text>
   </svg>

@@ -29,23 +29,22 @@ figcaption small {
 }
 
 .letter {
-  --gap: 4.5px;
+  --gap: var(--letter-gap, 4.5px);
   translate: var(--gap) 0;
   fill: #fff;
   stroke: var(--night);
   stroke-width: 1.5;
-  font: 700 8px var(--font-sans);
+  font: 700 var(--letter-size, 8px) var(--font-sans);
   paint-order: stroke;
   dominant-baseline: central;
 }
 
-.swatch .letter {
-  --gap: 7px;
-  font-size: 16px;
+.swatch {
+  --letter-gap: 7px;
+  --letter-size: 16px;
 }
 
-/* A green lamp may have a red one close on its right. */
-.lamp-green .letter {
+.letter.on-left {
   translate: calc(-1 * var(--gap)) 0;
   text-anchor: end;
 }

@@ -17,10 +17,16 @@ pub view Lights(dots: List<Dot>) {
     <g class="lamp lamp-{dot.color.name}" transform="translate({x_of(dot)} {y_of(dot)})">
       <circle class="halo" r="15"/>
       <circle class="bulb" r="2.5"/>
-      if saved.has_letters {
-        <text class="letter">{dot.color.name[..1].upper_ascii()}</text>
-      }
+      <Letter color={dot.color}/>
     </g>
+  }
+}
+
+// The initial of a lamp that's at the origin, if she has asked for letters.
+pub view Letter(color: Color) {
+  if saved.has_letters {
+    // A green lamp may have a red one close on its right.
+    <text class="letter" class.on-left={color == :green}>{color.name[..1].upper_ascii()}</text>
   }
 }
 
@@ -44,7 +50,7 @@ pub view Swatch(title: Str, reading: Reading) {
   live middle = middle_of(@dots)
 
   <figure class="swatch">
-    <svg viewBox="{@middle.0 - 125.0} {@middle.1 - 72.0} 250 144" aria-hidden="true">
+    <svg viewBox="{@middle.0 - 140.0} {@middle.1 - 72.0} 280 144" aria-hidden="true">
       <Lights dots={@dots}/>
     </svg>
     <figcaption><small>{title}</small>" "{reading.pattern().words()}</figcaption>

@@ -22,6 +22,9 @@ pub fn Reading.dots(self) -> List<Dot> {
       .filter(lamp => lamp.arc.covers(compass.viewer_bearing(@heading)))
       .map(lamp => dot_of(lamp, @heading))
 
+  // A pattern's colors are read in this order, so it has to be the order that she sees.
+  claim every i in 1..result.size { result[i - 1].height >= result[i].height }
+
   var dots = List<Dot>()
   for lamp in @vessel.lamps() {
     if lamp.is_seen(@heading) { dots.push(dot_of(lamp, @heading)) }

@@ -26,6 +26,9 @@ claim before saved.record(attempt) {
 
 claim never uses Storage.set except [saved.clear, saved.record, saved.set_letters]
 
+// Answering gives out the vessel, so nothing may try an answer on a copy of the watch to peek.
+claim never uses Watch.answer except [drill.call_dawn]
+
 // On a phone she scrolls down to answer, and what comes next is read from the top.
 task return_to_top {
   restart on drill.current.stage, screens.current

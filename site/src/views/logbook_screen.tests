@@ -1,5 +1,5 @@
 import json
-import test_tabs { BrowserTab, css, open_blank_tab, open_tab }
+import test_tabs { BrowserTab, css, open_blank_tab, open_tab, role }
 import ../helpers { answer, answer_rightly, go_on, lights_in_the_dark }
 import ../rules/helpers as rule_helpers { attempt }
 
@@ -111,6 +111,26 @@ test "clearing the logbook asks first" {
   expect tab.is_visible("Nothing logged yet")
   tab.click("Go on watch")
   expect tab.is_visible("Sighting 1 of 8")
+}
+
+test "nothing but an answer or a yes changes what's saved in the logbook" {
+  set_time_limit(120s)
+  tab = open_with(json.encode(logbook.Logbook { attempts: evening }))
+  answer_rightly(tab)
+  kept = tab.stored(:local, storage_key)
+  go_on(tab)
+  letters = "Put a letter beside each lamp"
+  for control in [
+    role(:button, "How it works"), letters, letters, "Aye aye", "Trawler", "Turn to port",
+    "Study the fleet", "Ship", "Daylight", "Logbook", "Seen", "Clear the logbook", "Cancel",
+  ] {
+    tab.click(control)
+    expect tab.stored(:local, storage_key) == kept
+  }
+
+  tab.reload()
+  tab.click("Logbook")
+  expect figures(tab)[0] == "7"
 }
 
 test "answers given in two tabs are both kept" {

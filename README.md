@@ -20,6 +20,25 @@ It's written in Stet, whose pages are experimental, and it has been tried only i
 
 Without `--scripts`, nothing checks the colors in which the lamps are painted.
 
+## Open questions for the owner
+
+The first two should be settled before a class uses it.
+
+1. **Is a reading valid if the real Rules allow it, but this fleet doesn't?** "Motorboat" for two
+   masthead lights, "Anchored boat" for two anchor lights and "Sailboat" for red over green are all
+   lawful at sea. Here each counts as a miss, and dawn says that a real vessel may differ. The
+   alternative is to give those vessels optional lamps, and accept them.
+2. **Should a view from astern say which way she's crossing?** A trawler on 060° may be answered as
+   300°, and is "Well read", although her sternlight is plainly off to one side of her upper lamps.
+   The schooner and the pilot boat are the same. The alternative is to judge that side, as it is for
+   an anchored ship, and refuse more answers.
+3. **Should a reload keep the watch?** Her answers stay in the logbook, but the watch's score and its
+   recap are lost, and a reload at night skips the question.
+4. **Should she be told when her logbook can't be read?** One damaged answer sets all of it aside,
+   and the page just says "Nothing logged yet". The copy that's set aside outlasts "Clear the
+   logbook". The alternative is to keep the answers that can be read, and say so.
+5. **Do students share a device?** There's one logbook to a browser, so they'd share their misses.
+
 ## The rules that it keeps
 
 1. A lamp appears only when the viewer is within its arc.
@@ -39,23 +58,27 @@ Where the brief was silent, these were decided:
   regulations. The real Rules allow more: any sailing vessel may show red over green, and a small
   vessel may show a second masthead or anchor light. Here only the schooner and the ships do, and
   answers are marked by this fleet. Hulls and sails never hide a lamp.
+- **An angle is misjudged** if her answer's heading would show other sidelights than she saw,
+  whatever type she named. That isn't asked of a vessel at anchor, or when she takes a lone white
+  light for one.
 - **A missed pattern** stays open until it has been read right twice. While any is open, about two
   questions in three review the five newest: the pattern itself, the lights of the wrong answer, or
   a vessel at the misjudged angle. The lights that were just revealed are passed over, even after a
   reload, so straight after a lone miss it's nearer one question in two.
 - **The logbook** keeps the last 500 answers in the browser, and any older miss that's still open.
-  A reload keeps those, and starts a new watch.
+  A reload keeps those, and starts a new watch. If the browser can't save, she's told, and her
+  answers last only until a reload, or until another tab saves.
 
 ## What's proved
 
-These hold for every input. The claims are in site/src/rules/, and the last one's in app.stet. No
-claim says what's drawn, so each proof stops at the values that the views are given.
+These hold for every input. The claims are in site/src/rules/, and those about the whole page are
+in app.stet. No claim says what's drawn, so each proof stops at the values that the views are given.
 
 - **The lights.** The dots of a sighting are just those lamps whose arcs hold the viewer, and the
   arcs are those of Rule 21. Both sidelights mean that she's coming straight at you, green alone
   that she's pointing to your right, and red alone to your left. On every heading, each vessel's
-  colors from the top down are those of a table that was written from the Rules. Where the dots go
-  from left to right is only tested.
+  colors from the top down are those of a table that was written from the Rules, and only her two
+  sidelights are ever read as side by side. Where the dots go from left to right is only tested.
 - **Marking.** A pattern is read from the dots as it's defined above, and an answer is accepted if
   and only if it makes the same one. So an answer that would draw the same dots is always accepted,
   any lone white light is as good as another, and one that would show other colors is refused. With
@@ -63,8 +86,10 @@ claim says what's drawn, so each proof stops at the values that the views are gi
   type is called wrong only if it fits on no heading.
 - **Misses.** A miss leaves two right readings owed on its pattern, and each takes one off. No other
   answer changes what's owed, even when it pushes an old one out of a full logbook. An accepted
-  answer is never counted as a miss or a misjudged angle, and never opens a pattern to review. That
-  the open misses stay in order is proved for one answer, and only tested for a whole logbook.
+  answer is never counted as a miss or a misjudged angle, and never opens a pattern to review. If
+  the vessel and the answer are both under way, the angle is misjudged just when their sidelights
+  differ. That the open misses stay in order is proved for one answer, and only tested for a whole
+  logbook.
 - **Reviews.** Each question comes from one throw of some dice. While a miss is open, a throw asks
   a review unless its first die is a multiple of three, and the other dice choose among the five
   newest misses, and among the pattern, the lookalike and the angle. A review is within 20° of that
@@ -73,12 +98,15 @@ claim says what's drawn, so each proof stops at the values that the views are gi
   throw does. That the page throws fair dice, and passes the right misses and lights, is only tested.
 - **A watch** takes one answer to each question, marks it by the dots that it gave out, and ends
   after eight. It doesn't give out the vessel until dawn, and the compiler stops a view from reading
-  her sooner. A view could still guess from the dots, so what the night shows is tested as well.
+  her sooner, or answering a copy of the watch. A view could still work her out from the dots, or by
+  comparing watches, so what the night shows is tested as well.
 - **The logbook's counts** of sightings and misses, in all, by type and by angle, and of the types
   that each vessel was taken for, are those of her saved answers. 100% means that she missed none.
-- **Saving.** Whichever handler does it, the logbook is cleared only after a yes in a dialog, and is
+- **Saving.** Only the three functions in saved.stet write to storage. Whichever handler calls them,
+  the one that clears the logbook comes only after a yes in a dialog, and the one that records is
   given only an answer that the watch has just taken. This rests on Stet's experimental model of a
-  page. That every answer does get saved is only tested.
+  page. What those functions write is only tested: that every answer gets saved, and that the
+  switch for letters leaves the logbook alone.
 
 ## What's checked as it runs
 
@@ -100,6 +128,9 @@ sense. An index or a number's range that the compiler couldn't prove is checked 
   also samples the lamps at dawn, in the swatches and on the model.
 - **Over an evening of 64 questions:** the verdicts, the reasons for reviews, how often those come,
   the recaps and the list of misses, against a plain model.
+- **In ten shapes of window,** from a phone held sideways to a laptop: that the lights, the control
+  that has the focus and the verdict are in sight.
+- That each vessel's lamps get their letters, at sea, on the model and in a swatch.
 - That fresh questions reach every vessel on every heading.
 - The rest of what's drawn, said, saved or handled: the arcs and bands, the labels and reminders,
   dragging and touch, the keys, two tabs at once, damaged or full storage, and a phone's width.

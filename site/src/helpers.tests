@@ -1,5 +1,5 @@
 import json
-import test_tabs { BoundingBox, BrowserTab, css, open_tab, wait }
+import test_tabs { BoundingBox, BrowserTab, css, open_blank_tab, open_tab, wait }
 import ./models/camera { Camera }
 import ./models/shipyard
 import ./rules/fleet { Vessel }
@@ -8,6 +8,16 @@ import ./rules/sighting { Reading }
 import ./rules/troubles { Attempt }
 
 pub const model = css("#turntable")
+pub const storage_key = "boat-lights.logbook"
+
+pub fn open_with(stored: Str) -> BrowserTab {
+  tab = open_blank_tab()
+  tab.store(:local, storage_key, stored)
+  tab.visit("/")
+  tab
+}
+
+pub fn figures(tab: BrowserTab) -> List<Text> { tab.texts(css(".stats dd")) }
 
 pub fn heading_shown(tab: BrowserTab) -> Text { tab.texts(css(".readout b")).join("") }
 
@@ -105,7 +115,7 @@ pub fn reload_after_missing(tab: BrowserTab, truth: Reading) {
 
   // The lights of her latest answer would be passed over, so she has read some others since.
   attempts = [Attempt { truth, answer: other }, Attempt { truth: other, answer: other }]
-  tab.store(:local, "boat-lights.logbook", json.encode(Logbook { attempts }))
+  tab.store(:local, storage_key, json.encode(Logbook { attempts }))
   tab.reload()
 }
 

@@ -1,11 +1,9 @@
 import json
-import test_tabs { BrowserTab, css, open_blank_tab, open_tab, role }
-import ../helpers { answer, answer_rightly, go_on, lights_in_the_dark }
+import test_tabs { BrowserTab, css, open_tab, role }
+import ../helpers { answer, answer_rightly, figures, go_on, lights_in_the_dark, open_with, storage_key }
 import ../rules/helpers as rule_helpers { attempt }
 
 with test_tabs
-
-const storage_key = "boat-lights.logbook"
 
 const evening = [
   attempt(:trawler, 90, :pilot_boat, 90),
@@ -16,20 +14,11 @@ const evening = [
   attempt(:sailboat, 180, :sailboat, 180),
 ]
 
-fn open_with(stored: Str) -> BrowserTab {
-  tab = open_blank_tab()
-  tab.store(:local, storage_key, stored)
-  tab.visit("/")
-  tab
-}
-
 fn open_logbook() -> BrowserTab {
   tab = open_with(json.encode(logbook.Logbook { attempts: evening }))
   tab.click("Logbook")
   tab
 }
-
-fn figures(tab: BrowserTab) -> List<Text> { tab.texts(css(".stats dd")) }
 
 test "the figures and the table add up an evening's answers" {
   tab = open_logbook()

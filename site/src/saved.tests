@@ -1,8 +1,9 @@
 import json
 import test_tabs { css }
 import ./helpers { figures, open_with }
-import ./rules/helpers as rule_helpers { attempt }
+import ./rules/helpers as rule_helpers { Exchange, attempt, fits_textbook, plain_troubles }
 import ./rules/troubles { Trouble }
+import ./words
 
 with test_tabs
 
@@ -27,4 +28,38 @@ test "an older miss stays open beside one that makes no sense" {
   tab = open_with(json.encode(Logbook { attempts: [attempt(:ship, 90, :ship, 90)], carried }))
   tab.click("Logbook")
   expect tab.texts(css(".mix-up b, .owed")) == ["Pilot boat on 090°", "Read it right 1 more time"]
+}
+
+// Each spoils a saved answer by replacing some of its text. The last five aren't even JSON then.
+table Damage     | sound: Str   | spoiled: Str {
+  wild_heading   | `"heading":` | `"heading":-1`
+  unknown_vessel | `"vessel":"` | `"vessel":"old_`
+  missing_part   | `"answer"`   | `"other"`
+  lost_quote     | `"truth"`    | `"truth`
+  lost_opening   | `{"vessel"`  | `"vessel"`
+  lost_closing   | `}}`         | ""
+  stray_opening  | `"answer"`   | `{["answer"`
+  stray_closing  | `"answer"`   | `]}"answer"`
+}
+
+test "whichever answers are damaged, and however, the logbook is that of the rest" (
+  entries: List<(Exchange, Damage?)>,
+) {
+  set_time_limit(120s)
+  saved = entries.map(((exchange, damage)) => {
+    text = json.encode(exchange.attempt())
+    if damage is some(it) { text.replace_first(it.sound, it.spoiled) } else { text }
+  })
+
+  tab = open_with(`{"attempts":[` + saved.join(",") + `],"carried":[]}`)
+  tab.click("Logbook")
+  sound = entries.filter(it => it.1 is none).map(it => it.0.attempt())
+  open = plain_troubles(sound).reversed()
+  expect tab.texts(css(".mix-up b")) == open.map(it => words.label_and_heading(it.miss.truth))
+  expect figures(tab)
+    == if sound.is_empty() {
+      List<Text>()
+    } else {
+      ["{sound.size}", "{sound.count(fits_textbook) * 100 / sound.size}%", "{open.size}"]
+    }
 }

@@ -1,5 +1,6 @@
 // What the drill learns from the student's answers: the patterns that she has yet to get the
 // better of.
+import json { Json }
 import ./compass { Heading }
 import ./fleet { Vessel }
 import ./lamps { Arc }
@@ -8,6 +9,7 @@ import ./sighting { Pattern, Reading }
 
 // A question, and what she made of it.
 pub data Attempt { truth: Reading, answer: Reading }
+pub Attempt is Json
 
 pub fn Attempt.verdict(self) -> Verdict { marking.mark(@truth.pattern(), @answer) }
 
@@ -109,14 +111,15 @@ pub spec fn owed_after_all(owed: Int, pattern: Pattern, attempts: [Attempt]) -> 
   owed_after_one(owed_after_all(owed, pattern, attempts[..attempts.size - 1]), pattern, newest)
 }
 
-// Takes up a list that was saved. It's dropped if it breaks the claims of Troubles, as it might
-// after a change to the fleet's lamps.
+// Takes up a list that was saved, but for any miss that would break the claims of Troubles, as one
+// might after damage or a change to the marking.
 pub fn Troubles.resumed(saved: [Trouble]) -> Troubles {
-  spec is_sound = has_no_pattern_twice(saved) and every trouble in saved {
-    not trouble.miss.is_right() and 1 <= trouble.owed <= readings_to_clear
-  }
+  spec sound = saved.filter(it => not it.miss.is_right() and 1 <= it.owed <= readings_to_clear)
+  claim if has_no_pattern_twice(sound) { result.open == sound }
 
-  claim if is_sound { result.open == saved } else { result.open.is_empty() }
+  // Whatever else is in the list, a sound miss's pattern stays open, and none is made up.
+  claim every trouble in sound { result.open.any(it => it.pattern() == trouble.pattern()) }
+  claim every trouble in result.open { saved.has(trouble) }
 
   for i, trouble in saved {
     is_repeat = saved[..i].any(earlier => earlier.pattern() == trouble.pattern())

@@ -1,9 +1,12 @@
 // What's kept in the browser from one visit to the next.
 import storage
 import ./rules/logbook { Logbook }
+import ./rules/rescue
 import ./rules/troubles { Attempt }
 
-live book = storage.slot("boat-lights.logbook", Logbook {})
+live book =
+  storage.slot("boat-lights.logbook", Logbook {}, from_text: text => rescue.sound_part(text))
+
 live letters = storage.slot("boat-lights.letters", false)
 
 // Whether each lamp has its color's initial beside it, for someone who can't tell red from green.

@@ -37,5 +37,6 @@ pub fn Logbook.record(edit self, attempt: Attempt) {
   }
 
   @carried = Troubles.after(@attempts[..excess], carried: @carried).open
+  proof filter_all(@carried, it => not it.miss.is_right() and 1 <= it.owed <= 2)
   @attempts.remove_range(0, excess)
 }

@@ -33,7 +33,7 @@ test "a full logbook has the same open misses, in the same order, as one without
   expect book.open_troubles().open == plain_troubles(first + last)
 }
 
-test "carried misses that make no sense are dropped, and the answers are kept" {
+test "carried misses that make no sense are dropped, and the rest are kept" {
   sound = Trouble { miss: attempt(:trawler, 90, :ship, 90), owed: 1 }
   damaged = each(
     sound,
@@ -41,6 +41,6 @@ test "carried misses that make no sense are dropped, and the answers are kept" {
     Trouble { miss: attempt(:ship, 0, :ship, 90), owed: 0 },
   )
 
-  book = Logbook { attempts: [miss], carried: [sound, damaged] }
-  expect book.open_troubles().open == [Trouble { miss, owed: 2 }]
+  book = Logbook { attempts: [miss], carried: each([sound, damaged], [damaged, sound]) }
+  expect book.open_troubles().open == [sound, Trouble { miss, owed: 2 }]
 }

@@ -74,6 +74,7 @@ pub const readings_to_clear = 2
 
 // A miss, and how many more times she has to read its pattern right before it's forgotten.
 pub data Trouble { miss: Attempt, owed: Int }
+pub Trouble is Json
 
 pub fn Trouble.pattern(self) -> Pattern { @miss.truth.pattern() }
 
@@ -121,14 +122,14 @@ pub fn Troubles.resumed(saved: [Trouble]) -> Troubles {
   claim every trouble in sound { result.open.any(it => it.pattern() == trouble.pattern()) }
   claim every trouble in result.open { saved.has(trouble) }
 
-  for i, trouble in saved {
-    is_repeat = saved[..i].any(earlier => earlier.pattern() == trouble.pattern())
-    if is_repeat or trouble.miss.is_right() or not (1 <= trouble.owed <= readings_to_clear) {
-      return Troubles { open: [] }
-    }
+  var open = List<Trouble>()
+  for trouble in saved {
+    if trouble.miss.is_right() or not (1 <= trouble.owed <= readings_to_clear) { continue }
+    seen = trouble.pattern()
+    if not open.any(earlier => earlier.pattern() == seen) { open.push(trouble) }
   }
 
-  Troubles { open: saved }
+  Troubles { open }
 }
 
 pub fn Troubles.after(attempts: [Attempt], carried: [Trouble] = []) -> Troubles {

@@ -1,6 +1,8 @@
 import json
 import test_tabs { BrowserTab, css, open_tab, role }
-import ../helpers { answer, answer_rightly, figures, go_on, lights_in_the_dark, open_with, storage_key }
+import ../helpers {
+  answer, answer_rightly, figures, go_on, lights_in_the_dark, open_with, storage_key,
+}
 import ../rules/helpers as rule_helpers { attempt }
 
 with test_tabs
@@ -130,11 +132,14 @@ test "answers given in two tabs are both kept" {
   expect figures(one) == ["2", "50%", "1"]
 }
 
-test "the drill goes on when what was saved can't be read" {
+test "the drill goes on when some of what was saved can't be read" {
   tab = open_with(json.encode(logbook.Logbook { attempts: evening }).replace("225", "999"))
-  answer(tab, "Ship", 90)
   tab.click("Logbook")
-  expect figures(tab) == ["1", "100%", "0"]
+  expect figures(tab) == ["5", "60%", "1"]
+  tab.click("Drill")
+  answer_rightly(tab)
+  tab.click("Logbook")
+  expect figures(tab)[..2] == ["6", "66%"]
 }
 
 test "a full logbook of nothing but mistakes still opens" {

@@ -1,0 +1,44 @@
+// Reads a saved logbook, keeping whatever is sound in it.
+import json
+import ./logbook { Logbook }
+import ./troubles { Attempt, Trouble, Troubles }
+
+pub fn sound_part(text: Str) -> Logbook {
+  found = as_the_page_wrote_it(text) else pieced_together(text)
+  Logbook { ..found, carried: Troubles.resumed(found.carried).open }
+}
+
+// That it decodes isn't enough, since a list whose name was damaged would be read as empty.
+fn as_the_page_wrote_it(text: Str) -> Logbook? {
+  book = try json.try_decode<Logbook>(text)
+  if json.encode(book) == text { book } else { none }
+}
+
+// Each pair of braces is read by itself, since one stray character would make the whole text fail
+// as JSON.
+fn pieced_together(text: Str) -> Logbook {
+  var attempts = List<Attempt>(), carried = List<Trouble>(), openings = List<Int>()
+  for at, byte in text.bytes {
+    if byte == '{' { openings.push(at) }
+    if byte != '}' { continue }
+    start = openings.pop() else continue
+    piece = text[start..at + 1]
+    if json.try_decode<Trouble>(piece) is some(trouble) {
+      carried.push(trouble)
+    } else if json.try_decode<Attempt>(piece) is some(attempt)
+        and not is_inside_trouble(text[..start], text[at + 1..]) {
+      attempts.push(attempt)
+    }
+  }
+
+  Logbook { attempts, carried }
+}
+
+const separators = ascii_set(":, \t\r\n")
+
+// A carried miss holds an answer too, which isn't one of her latest. Either of the names beside it
+// shows that, in case the other is damaged.
+fn is_inside_trouble(before: Str, after: Str) -> Bool {
+  before.trim_end_chars(separators).ends_with(`"miss"`)
+    or after.trim_start_chars(separators).starts_with(`"owed"`)
+}

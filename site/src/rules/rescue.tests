@@ -1,0 +1,61 @@
+import ./helpers { Exchange, attempt, plain_troubles }
+
+test "a logbook that the page saved is read back whole" (
+  older: List<Exchange>,
+  latest: List<Exchange>,
+) {
+  book = Logbook {
+    attempts: latest.map(it => it.attempt()),
+    carried: plain_troubles(older.map(it => it.attempt())),
+  }
+
+  expect sound_part(json.encode(book)) == book
+  expect sound_part(json.pretty(json.encode(book))) == book
+}
+
+const sample = Logbook {
+  attempts: [
+    attempt(:ship, 120, :trawler, 120),
+    attempt(:motorboat, 225, :motorboat, 135),
+    attempt(:sailboat, 90, :sailboat, 90),
+  ],
+  carried: [
+    Trouble { miss: attempt(:pilot_boat, 90, :trawler, 90), owed: 2 },
+    Trouble { miss: attempt(:ship, 180, :ship, 0), owed: 1 },
+  ],
+}
+
+// Where a part of the sample starts and ends in its text.
+fn place_of(part: Str) -> (Int, Int) {
+  start = json.encode(sample).cut_text(part).0.size
+  (start, start + part.size)
+}
+
+test "a wrong character anywhere costs her at most the answer or the old miss that it's in" {
+  stray = each("x", "\{", "}", "[", "]", "\"", ",", ":", "\\", "é")
+  text = json.encode(sample)
+  for at in 0..text.size {
+    book = sound_part("{text[..at]}{stray}{text[at + 1..]}")
+    spared = Logbook {
+      attempts: sample.attempts.filter(it => not is_at(at, json.encode(it))),
+      carried: sample.carried.filter(it => not is_at(at, json.encode(it))),
+    }
+
+    expect book == spared or book == sample
+  }
+}
+
+fn is_at(at: Int, part: Str) -> Bool {
+  (start, end) = place_of(part)
+  start <= at < end
+}
+
+test "a logbook that was cut short keeps all that came before the cut" {
+  text = json.encode(sample)
+  for size in 0..text.size {
+    expect sound_part(text[..size]) == Logbook {
+      attempts: sample.attempts.filter(it => place_of(json.encode(it)).1 <= size),
+      carried: sample.carried.filter(it => place_of(json.encode(it)).1 <= size),
+    }
+  }
+}

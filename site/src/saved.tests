@@ -1,6 +1,6 @@
 import json
-import test_tabs { css }
-import ./helpers { figures, open_with }
+import test_tabs { BrowserTab, css }
+import ./helpers { answer, answer_rightly, figures, open_with, verdict }
 import ./rules/helpers as rule_helpers { Exchange, attempt, fits_textbook, plain_troubles }
 import ./rules/troubles { Trouble }
 import ./words
@@ -62,4 +62,29 @@ test "whichever answers are damaged, and however, the logbook is that of the res
     } else {
       ["{sound.size}", "{sound.count(fits_textbook) * 100 / sound.size}%", "{open.size}"]
     }
+}
+
+const some_lost = "Some of your logbook couldn't be read. The rest has been kept."
+const all_lost = "Your logbook couldn't be read, so you're starting an empty one."
+
+fn notices(tab: BrowserTab) -> List<Text> { tab.texts(css(".notice p")) }
+
+test "she's told that some of her logbook couldn't be read, until an answer has been saved" {
+  tab = open_with(partly_damaged)
+  expect notices(tab) == [some_lost]
+  answer_rightly(tab)
+  expect notices(tab) == []
+  tab.reload()
+  expect notices(tab) == []
+  tab.click("Logbook")
+  expect figures(tab)[0] == "3"
+}
+
+test "she's told when what's saved isn't a logbook at all, and can drill as usual" {
+  tab = open_with("hello")
+  expect notices(tab) == [all_lost]
+  answer(tab, "Ship", 90)
+  expect verdict(tab) == "Well read"
+  tab.click("Logbook")
+  expect figures(tab) == ["1", "100%", "0"]
 }

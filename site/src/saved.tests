@@ -7,6 +7,11 @@ import ./words
 
 with test_tabs
 
+const some_lost = "Some of your logbook couldn't be read. The rest has been kept."
+const all_lost = "Your logbook couldn't be read, so you're starting an empty one."
+
+fn notices(tab: BrowserTab) -> List<Text> { tab.texts(css(".notice p")) }
+
 // The second of these three answers has an impossible heading.
 const partly_damaged = `{"attempts":[`
   + `{"truth":{"vessel":"ship","heading":120},"answer":{"vessel":"trawler","heading":120}},`
@@ -42,7 +47,7 @@ table Damage     | sound: Str   | spoiled: Str {
   stray_closing  | `"answer"`   | `]}"answer"`
 }
 
-test "whichever answers are damaged, and however, the logbook is that of the rest" (
+test "whichever answers are damaged, and however, she keeps the rest and is told" (
   entries: List<(Exchange, Damage?)>,
 ) {
   set_time_limit(120s)
@@ -52,8 +57,10 @@ test "whichever answers are damaged, and however, the logbook is that of the res
   })
 
   tab = open_with(`{"attempts":[` + saved.join(",") + `],"carried":[]}`)
-  tab.click("Logbook")
   sound = entries.filter(it => it.1 is none).map(it => it.0.attempt())
+  told = if sound.is_empty() { all_lost } else { some_lost }
+  expect notices(tab) == if sound.size == entries.size { List<Text>() } else { [told] }
+  tab.click("Logbook")
   open = plain_troubles(sound).reversed()
   expect tab.texts(css(".mix-up b")) == open.map(it => words.label_and_heading(it.miss.truth))
   expect figures(tab)
@@ -63,11 +70,6 @@ test "whichever answers are damaged, and however, the logbook is that of the res
       ["{sound.size}", "{sound.count(fits_textbook) * 100 / sound.size}%", "{open.size}"]
     }
 }
-
-const some_lost = "Some of your logbook couldn't be read. The rest has been kept."
-const all_lost = "Your logbook couldn't be read, so you're starting an empty one."
-
-fn notices(tab: BrowserTab) -> List<Text> { tab.texts(css(".notice p")) }
 
 test "she's told that some of her logbook couldn't be read, until an answer has been saved" {
   tab = open_with(partly_damaged)

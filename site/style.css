@@ -55,6 +55,15 @@
   font-weight: 400;
 }
 
+.notice {
+  display: flex;
+  align-items: center;
+  justify-content: space-between;
+  gap: 12px;
+  margin: 0 20px 12px;
+  padding-block: 6px;
+}
+
 .page > main,
 .page [role="tabpanel"] {
   display: grid;
@@ -164,6 +173,7 @@
   :root { scroll-padding-top: max(34dvh, 200px); }
 
   .report { padding-inline: 12px; }
+  .notice { margin-inline: 12px; }
 
   .masthead {
     gap: 0 12px;

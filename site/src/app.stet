@@ -13,6 +13,7 @@ import ./views/logbook_screen { LogbookScreen }
 import ./views/lookout { Lookout }
 import ./views/sea { DawnGradients }
 import ./views/study { Study }
+import ./words
 
 const config = site.Config { base: "./" }
 
@@ -55,6 +56,12 @@ view Page() {
         <span class="wide-only">"How it works"</span>
       </button>
     </header>
+    if saved.loss is some(loss) {
+      <div class="notice alert warning" role="alert">
+        <p>{words.what_was_lost(loss)}</p>
+        <button class="ghost small" on.click={saved.dismiss_loss()}>"Dismiss"</button>
+      </div>
+    }
     <main>
       <tabs.Panel id="screens">
         match screens.current {

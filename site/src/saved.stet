@@ -1,11 +1,17 @@
 // What's kept in the browser from one visit to the next.
 import storage
 import ./rules/logbook { Logbook }
-import ./rules/rescue
+import ./rules/rescue { Loss }
 import ./rules/troubles { Attempt }
 
-live book =
-  storage.slot("boat-lights.logbook", Logbook {}, from_text: text => rescue.sound_part(text))
+const book_key = "boat-lights.logbook"
+
+live book = storage.slot(
+  book_key,
+  Logbook {},
+  from_text: text => rescue.sound_part(text),
+  on.outside_change: look_for_loss(),
+)
 
 live letters = storage.slot("boat-lights.letters", false)
 
@@ -15,6 +21,21 @@ pub live has_letters = @letters.value
 pub live attempts = @book.value.attempts
 pub live open_troubles = @book.value.open_troubles()
 
-pub fn record(attempt: Attempt) { @book.change(it => it.record(attempt)) }
-pub fn clear() { @book.set(Logbook {}) }
+// What couldn't be read, until she dismisses that news or the logbook is saved again.
+pub var loss = loss_in_storage()
+
+fn loss_in_storage() -> Loss? { rescue.loss_in(try Storage.get(:local, book_key)) }
+fn look_for_loss() { @loss = loss_in_storage() }
+pub fn dismiss_loss() { @loss = none }
+
+pub fn record(attempt: Attempt) {
+  @book.change(it => it.record(attempt))
+  dismiss_loss()
+}
+
+pub fn clear() {
+  @book.set(Logbook {})
+  dismiss_loss()
+}
+
 pub fn set_letters(is_on: Bool) { @letters.set(is_on) }

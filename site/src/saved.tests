@@ -1,6 +1,6 @@
 import json
-import test_tabs { BrowserTab, css }
-import ./helpers { answer, answer_rightly, figures, open_with, verdict }
+import test_tabs { BrowserTab, css, open_tab }
+import ./helpers { answer, answer_rightly, figures, open_with, storage_key, verdict }
 import ./rules/helpers as rule_helpers { Exchange, attempt, fits_textbook, plain_troubles }
 import ./rules/troubles { Trouble }
 import ./words
@@ -89,4 +89,26 @@ test "she's told when what's saved isn't a logbook at all, and can drill as usua
   expect verdict(tab) == "Well read"
   tab.click("Logbook")
   expect figures(tab) == ["1", "100%", "0"]
+}
+
+test "dismissing the news changes nothing that's saved" {
+  tab = open_with(partly_damaged)
+  tab.click("Dismiss")
+  expect notices(tab) == [] and tab.stored(:local, storage_key) == partly_damaged
+}
+
+test "a newcomer is told nothing, until her logbook is damaged while the page is open" {
+  tab = open_tab("/")
+  expect notices(tab) == []
+  tab.store(:local, storage_key, partly_damaged)
+  expect notices(tab) == [some_lost]
+}
+
+test "two tabs that both rescued a logbook keep its sound answers, and each other's" {
+  (one, other) = (open_with(partly_damaged), open_tab("/"))
+  expect notices(other) == [some_lost]
+  answer_rightly(one)
+  answer_rightly(other)
+  one.click("Logbook")
+  expect figures(one)[..2] == ["4", "75%"] and notices(one) == []
 }

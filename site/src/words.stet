@@ -3,6 +3,7 @@ import ./rules/compass { Heading }
 import ./rules/fleet { Vessel }
 import ./rules/marking { Span }
 import ./rules/questions { Reason }
+import ./rules/rescue { Loss }
 import ./rules/sighting { Reading }
 import ./rules/troubles { Attempt }
 
@@ -96,4 +97,9 @@ table angle_reminder(heading: Int) -> Str {
   180       => "Green and red side by side mean that she's coming straight at you."
   181..=292 => "A red sidelight is her port side, so she's moving to your left."
   else      => "With no sidelight showing, you're behind her. The lowest white light is on her stern."
+}
+
+pub table what_was_lost(loss: Loss) -> Str {
+  :part  => "Some of your logbook couldn't be read. The rest has been kept."
+  :whole => "Your logbook couldn't be read, so you're starting an empty one."
 }

@@ -1,5 +1,5 @@
 // Reads a saved logbook, keeping whatever is sound in it.
-import json
+import json { Json }
 import ./logbook { Logbook }
 import ./troubles { Attempt, Trouble, Troubles }
 
@@ -41,4 +41,22 @@ const separators = ascii_set(":, \t\r\n")
 fn is_inside_trouble(before: Str, after: Str) -> Bool {
   before.trim_end_chars(separators).ends_with(`"miss"`)
     or after.trim_start_chars(separators).starts_with(`"owed"`)
+}
+
+// How much of a saved logbook couldn't be read.
+pub type Loss = part | whole
+
+// Unlike Logbook, this doesn't take any object at all for an empty logbook.
+data Undamaged { attempts: List<Attempt>, carried: List<Trouble> = [] }
+Undamaged is Json { null_is_none = false }
+
+pub fn loss_in(text: Str) -> Loss? {
+  kept = sound_part(text)
+  if json.try_decode<Undamaged>(text) is some(saved)
+      and saved.attempts == kept.attempts
+      and saved.carried == kept.carried {
+    return none
+  }
+
+  if kept == Logbook {} { :whole } else { :part }
 }

@@ -9,8 +9,9 @@ test "a logbook that the page saved is read back whole" (
     carried: plain_troubles(older.map(it => it.attempt())),
   }
 
-  expect sound_part(json.encode(book)) == book
-  expect sound_part(json.pretty(json.encode(book))) == book
+  for text in [json.encode(book), json.pretty(json.encode(book))] {
+    expect sound_part(text) == book and loss_in(text) is none
+  }
 }
 
 const sample = Logbook {
@@ -35,13 +36,15 @@ test "a wrong character anywhere costs her at most the answer or the old miss th
   stray = each("x", "\{", "}", "[", "]", "\"", ",", ":", "\\", "é")
   text = json.encode(sample)
   for at in 0..text.size {
-    book = sound_part("{text[..at]}{stray}{text[at + 1..]}")
+    damaged = "{text[..at]}{stray}{text[at + 1..]}"
+    book = sound_part(damaged)
     spared = Logbook {
       attempts: sample.attempts.filter(it => not is_at(at, json.encode(it))),
       carried: sample.carried.filter(it => not is_at(at, json.encode(it))),
     }
 
     expect book == spared or book == sample
+    expect loss_in(damaged) == if damaged == text { none } else { some(Loss.part) }
   }
 }
 
@@ -59,3 +62,22 @@ test "a logbook that was cut short keeps all that came before the cut" {
     }
   }
 }
+
+test "text that isn't a logbook at all is lost whole" {
+  text =
+    each("hello", "", "null", "7", "[]", `{}`, `{"a":1}`, `{"attempts":null}`, `{"attempts":3}`)
+  expect sound_part(text) == Logbook {} and loss_in(text) == :whole
+}
+
+test "an old miss that makes no sense is a loss, and isn't saved again" {
+  senseless = each(
+    sample.carried[0],
+    Trouble { miss: attempt(:trawler, 0, :trawler, 0), owed: 2 },
+    Trouble { miss: attempt(:trawler, 0, :ship, 90), owed: 3 },
+  )
+  text = json.encode(Logbook { ..sample, carried: sample.carried + [senseless] })
+  expect sound_part(text) == sample and loss_in(text) == :part
+}
+
+// Earlier pages wrote no `carried`, and a later one may add a field.
+expect loss_in(`{"attempts":[]}`) is none and loss_in(`{"attempts":[],"added":1}`) is none

@@ -112,3 +112,20 @@ test "two tabs that both rescued a logbook keep its sound answers, and each othe
   one.click("Logbook")
   expect figures(one)[..2] == ["4", "75%"] and notices(one) == []
 }
+
+fn clear_logbook(tab: BrowserTab) {
+  for control in ["Logbook", "Clear the logbook", "Clear it"] { tab.click(control) }
+}
+
+// Every key in the browser's storage, with its text.
+fn all_stored(tab: BrowserTab) -> List<Text> {
+  tab.stored_keys(:local).map(key => "{key}={tab.stored(:local, key) else ""}")
+}
+
+test "clearing the logbook removes the text that couldn't be read" {
+  tab = open_with("hello")
+  answer(tab, "Ship", 90)
+  expect all_stored(tab).any(it => it.contains("hello"))
+  clear_logbook(tab)
+  expect not all_stored(tab).any(it => it.contains("hello"))
+}

@@ -129,3 +129,15 @@ test "clearing the logbook removes the text that couldn't be read" {
   clear_logbook(tab)
   expect not all_stored(tab).any(it => it.contains("hello"))
 }
+
+test "whatever was saved or set aside, clearing leaves only an empty logbook and the letters switch" {
+  tab = open_with(each(partly_damaged, partly_damaged[..100], partly_damaged.replace("123", "120")))
+  tab.store(:local, "boat-lights.letters", "true")
+
+  // The page used to set an unreadable logbook aside under this key.
+  if each(false, true) { tab.store(:local, "{storage_key}.unread", "hello") }
+  if each(false, true) { answer_rightly(tab) }
+  clear_logbook(tab)
+  expect all_stored(tab) == ["boat-lights.letters=true", "{storage_key}={json.encode(Logbook {})}"]
+  expect notices(tab) == []
+}

@@ -35,6 +35,13 @@ pub fn record(attempt: Attempt) {
 
 pub fn clear() {
   @book.set(Logbook {})
+
+  // A slot copies text that it couldn't read to a key such as "KEY.unread". Any save may do that,
+  // so this comes after the one above.
+  for key in Storage.keys(:local) {
+    if key.starts_with("{book_key}.") { _ = Storage.set(:local, key, none) }
+  }
+
   dismiss_loss()
 }
 

@@ -141,3 +141,15 @@ test "whatever was saved or set aside, clearing leaves only an empty logbook and
   expect all_stored(tab) == ["boat-lights.letters=true", "{storage_key}={json.encode(Logbook {})}"]
   expect notices(tab) == []
 }
+
+test "an old miss is listed, and can be cleared, even if no answer could be read" {
+  carried = [Trouble { miss: attempt(:pilot_boat, 90, :trawler, 90), owed: 2 }]
+  text = json.encode(Logbook { attempts: [attempt(:ship, 120, :ship, 120)], carried })
+  tab = open_with(text.replace("120", "123"))
+  expect notices(tab) == [some_lost]
+  tab.click("Logbook")
+  expect figures(tab) == ["0", "–", "1"]
+  expect tab.texts(css(".mix-up b")) == ["Pilot boat on 090°"]
+  clear_logbook(tab)
+  expect tab.is_visible("Nothing logged yet")
+}

@@ -14,11 +14,14 @@ import ./lights { Swatch }
 import ./rose { Rose }
 
 pub view LogbookScreen() {
+  live percent = tallies.overall(saved.attempts).percent_right()
+
   <div class="report">
-    if tallies.overall(saved.attempts).percent_right() is some(percent) {
+    // An old miss may be all that could be read of a damaged logbook.
+    if not saved.attempts.is_empty() or not saved.open_troubles.open.is_empty() {
       <dl class="stats">
         <div><dt>"Sightings"</dt><dd>"{saved.attempts.size}"</dd></div>
-        <div><dt>"Read right"</dt><dd>"{percent}%"</dd></div>
+        <div><dt>"Read right"</dt><dd>{@percent.map(it => "{it}%") else "–"}</dd></div>
         <div><dt>"To master"</dt><dd>"{saved.open_troubles.open.size}"</dd></div>
       </dl>
       <div class="confusions">

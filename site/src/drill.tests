@@ -1,7 +1,7 @@
 import test_tabs { BrowserTab, css, open_tab }
 import ./helpers {
-  answer, answer_rightly, expect_model, go_on, heading_shown, lights_in_the_dark, revealed, turn_to,
-  verdict,
+  answer, answer_rightly, expect_model, figures, go_on, heading_shown, lights_in_the_dark, revealed,
+  turn_to, verdict,
 }
 import ./rules/helpers as rule_helpers {
   every_reading, fits_textbook, plain_troubles, textbook_lights,
@@ -252,4 +252,12 @@ test "a reload at dawn doesn't ask the lights that were just revealed" {
     tab.reload()
     expect lights_in_the_dark(tab) != lights
   }
+}
+
+test "a motorboat is a lawful reading of two masthead lights, and no miss" {
+  tab = open_tab("/")
+  answer(tab, "Motorboat", 120)
+  expect verdict(tab) == "That fits too" and tab.count(css(".bells .right")) == 1
+  tab.click("Logbook")
+  expect figures(tab) == ["1", "100%", "0"]
 }

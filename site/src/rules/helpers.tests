@@ -34,6 +34,23 @@ pub fn textbook_lights(reading: Reading) -> Text {
   if lights.contains(" ") { lights } else { "a lone {lights} light" }
 }
 
+// Her lights with the optional lamps added or left off. Four of the vessels have no such choice.
+pub fn optional_lights(reading: Reading) -> Text {
+  lit_like: Vessel = match reading.vessel {
+    :sailboat => :schooner
+    :schooner => :sailboat
+    :motorboat => :ship
+    :anchored_boat => :anchored_ship
+    else => reading.vessel
+  }
+
+  textbook_lights(Reading { ..reading, vessel: lit_like })
+}
+
+pub fn may_show(reading: Reading, lights: Str) -> Bool {
+  textbook_lights(reading) == lights or optional_lights(reading) == lights
+}
+
 pub fn attempt(truth: Vessel, heading: Heading, answer: Vessel, guess: Heading) -> Attempt {
   Attempt {
     truth: Reading { vessel: truth, heading },
@@ -41,11 +58,13 @@ pub fn attempt(truth: Vessel, heading: Heading, answer: Vessel, guess: Heading) 
   }
 }
 
-// With so few readings, generated answers often meet the same pattern. The last two look alike.
+// With so few readings, generated answers often meet the same pattern. The last two look alike,
+// and the motorboat may pass for the ship.
 pub table Sample | vessel: Vessel | heading: Heading {
   crossing       | :trawler       | 90
   closing        | :trawler       | 150
   head_on        | :ship          | 180
+  small_head_on  | :motorboat     | 180
   going_away     | :sailboat      | 0
   at_anchor      | :anchored_boat | 200
 }
@@ -58,9 +77,7 @@ pub fn Exchange.attempt(self) -> Attempt {
   attempt(@truth.vessel, @truth.heading, answer.vessel, answer.heading)
 }
 
-pub fn fits_textbook(it: Attempt) -> Bool {
-  textbook_lights(it.answer) == textbook_lights(it.truth)
-}
+pub fn fits_textbook(it: Attempt) -> Bool { may_show(it.answer, textbook_lights(it.truth)) }
 
 // A slow model: a miss is open if its lights have come up less than twice since, and been read.
 pub fn plain_troubles(attempts: [Attempt]) -> List<Trouble> {

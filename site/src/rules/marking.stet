@@ -29,6 +29,25 @@ pub fn mark(seen: Pattern, answer: Reading) -> Verdict {
   if fitting_headings(answer.vessel, seen).is_empty() { :wrong_type } else { :wrong_heading }
 }
 
+// The vessel whose usual lights this one may show in place of her own, by Rules 25(c), 23(a)(ii)
+// and 30(a).
+pub spec fn may_be_lit_like(vessel: Vessel) -> Vessel {
+  match vessel {
+    :sailboat => :schooner
+    :schooner => :sailboat
+    :motorboat => :ship
+    :anchored_boat => :anchored_ship
+    :ship | :trawler | :pilot_boat | :anchored_ship => vessel
+  }
+}
+
+// A student who knows those options never loses by it, and no other option is accepted.
+pub proof fn just_the_lawful_readings_fit(seen: Pattern, answer: Reading) {
+  spec lit_otherwise = Reading { ..answer, vessel: may_be_lit_like(answer.vessel) }
+  claim (mark(seen, answer) == :fits)
+    == (answer.pattern() == seen or lit_otherwise.pattern() == seen)
+}
+
 // An answer that would have put the same dots on the screen is never marked wrong.
 pub proof fn same_picture_is_accepted(truth: Reading, answer: Reading) {
   claim if answer.dots() == truth.dots() { mark(truth.pattern(), answer) == :fits }

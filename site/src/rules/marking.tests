@@ -1,4 +1,4 @@
-import ./helpers { every_reading, textbook_lights }
+import ./helpers { every_reading, may_show, textbook_lights }
 
 fn seen_of(vessel: Vessel, heading: Heading) -> Pattern { Reading { vessel, heading }.pattern() }
 
@@ -7,14 +7,20 @@ fn samples() -> List<Reading> {
   Map.of(every_reading(), reading => (textbook_lights(reading), reading)).values()
 }
 
-test "an answer fits just when the textbook gives it the same lights" (
-  vessel: Vessel,
-  heading: Heading,
-) {
-  answer = Reading { vessel, heading }
+test "every answer to every pattern is marked as the textbook has it, with either set of lamps" {
+  set_time_limit(120s)
   for truth in samples() {
-    is_alike = textbook_lights(answer) == textbook_lights(truth)
-    expect (mark(truth.pattern(), answer) == :fits) == is_alike
+    lawful = every_reading().filter(it => may_show(it, textbook_lights(truth)))
+    for answer in every_reading() {
+      expect mark(truth.pattern(), answer)
+        == if lawful.has(answer) {
+          :fits
+        } else if lawful.any(it => it.vessel == answer.vessel) {
+          :wrong_heading
+        } else {
+          :wrong_type
+        }
+    }
   }
 }
 
@@ -58,8 +64,6 @@ test "the candidates cover the headings that fit, and no others" {
     }
 
     lights = textbook_lights(truth)
-    for reading in every_reading() {
-      expect listed.has(reading) == (textbook_lights(reading) == lights)
-    }
+    for reading in every_reading() { expect listed.has(reading) == may_show(reading, lights) }
   }
 }

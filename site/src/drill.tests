@@ -4,7 +4,7 @@ import ./helpers {
   turn_to, verdict,
 }
 import ./rules/helpers as rule_helpers {
-  every_reading, fits_textbook, plain_troubles, textbook_lights,
+  every_reading, fits_textbook, may_show, plain_troubles, textbook_lights,
 }
 import ./rules/troubles { Attempt }
 import ./words
@@ -45,7 +45,7 @@ test "a heading is accepted up to each edge of the arc, and no further" {
 
 test "a double click neither answers twice nor skips the dawn" {
   tab = open_tab("/")
-  tab.click("Motorboat")
+  tab.click("Trawler")
   tab.click("Bring the dawn")
   tab.click("Next sighting")
   expect verdict(tab) == "Not that type"
@@ -99,10 +99,10 @@ test "later questions cluster on a miss and its lookalike, and say why" {
     if tab.is_visible("Stand another watch") { go_on(tab) }
     lights = lights_in_the_dark(tab)
     is_ship = lights == "white over white over green"
-    if round > 0 and (is_ship or lights == "white over green") { related += 1 }
+    if round > 0 and (is_ship or lights == "green over white over green") { related += 1 }
 
-    // She takes every such ship for a motorboat.
-    if is_ship { answer(tab, "Motorboat", 90) } else { answer_rightly(tab) }
+    // She takes every such ship for a trawler.
+    if is_ship { answer(tab, "Trawler", 90) } else { answer_rightly(tab) }
     for reason in tab.texts(css(".why")) { reasons.add("{lights}: {reason}") }
     go_on(tab)
   }
@@ -111,13 +111,15 @@ test "later questions cluster on a miss and its lookalike, and say why" {
   expect related >= 6
   expect reasons.size == 2
   expect reasons.has("white over white over green: This came back because you misread its pattern.")
-  expect reasons.has("white over green: This came up because you took other lights for it.")
+  expect reasons.has(
+    "green over white over green: This came up because you took other lights for it."
+  )
 }
 
 // She gets one heading in five wrong, and one type. Otherwise she gives some reading that fits,
 // which is seldom the real one.
 fn student_answer(lights: Str, round: Size) -> Reading {
-  fitting = every_reading().filter(it => textbook_lights(it) == lights)
+  fitting = every_reading().filter(it => may_show(it, lights))
   good = fitting[round * 37 % fitting.size]
   match round % 5 {
     0 => Reading { ..good, heading: compass.turned(good.heading, 27) }
@@ -132,8 +134,8 @@ fn textbook_headline(it: Attempt) -> Str {
   }
 
   lights = textbook_lights(it.truth)
-  could_fit = every_reading()
-    .any(other => other.vessel == it.answer.vessel and textbook_lights(other) == lights)
+  could_fit =
+    every_reading().any(other => other.vessel == it.answer.vessel and may_show(other, lights))
   if could_fit { "Not on that heading" } else { "Not that type" }
 }
 

@@ -153,3 +153,25 @@ test "an old miss is listed, and can be cleared, even if no answer could be read
   clear_logbook(tab)
   expect tab.is_visible("Nothing logged yet")
 }
+
+test "an old miss that now fits is closed, the others stay open, and nothing is called damaged" {
+  carried = [
+    Trouble { miss: attempt(:ship, 120, :motorboat, 120), owed: 2 },
+    Trouble { miss: attempt(:pilot_boat, 90, :trawler, 90), owed: 2 },
+  ]
+  answers = List.filled(500, attempt(:trawler, 90, :trawler, 90))
+  tab = open_with(json.encode(Logbook { attempts: answers, carried }))
+  expect notices(tab) == []
+  tab.click("Logbook")
+  expect figures(tab) == ["500", "100%", "1"]
+  expect tab.texts(css(".mix-up b, .owed")) == ["Pilot boat on 090°", "Read it right 2 more times"]
+}
+
+test "a saved answer that now fits is a miss in no count or list" {
+  answers = [attempt(:ship, 90, :motorboat, 120), attempt(:sailboat, 90, :schooner, 90)]
+  tab = open_with(json.encode(Logbook { attempts: answers }))
+  tab.click("Logbook")
+  expect figures(tab) == ["2", "100%", "0"] and tab.count(css(".mix-up")) == 0
+  expect tab.texts(css(".petal.sure text")) == ["2/2", "Starboard beam"]
+  expect tab.texts(css("tbody tr:nth-child(4) :is(th, td)")) == ["Ship", "1", "1", ""]
+}

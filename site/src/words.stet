@@ -73,13 +73,13 @@ pub table why_asked(reason: Reason) -> Str? {
 
 pub table reminder(vessel: Vessel) -> Str {
   :sailboat      => "A sidelight with nothing above it means sail. Only an engine earns a masthead light."
-  :schooner      => "Red over green, sailing machine. Any sailing vessel may add this pair, but here only the schooner does."
+  :schooner      => "Red over green, sailing machine. Any sailing vessel may show this pair, or leave it off."
   :motorboat     => "One white light over a sidelight means power. From astern, only her sternlight shows."
-  :ship          => "A big ship shows two masthead lights. The lower one is forward, so it points the way she's going. A smaller vessel may show both, but here only the ship does."
+  :ship          => "A big ship shows two masthead lights. The lower one is forward, so it points the way she's going. A smaller vessel may show both too."
   :trawler       => "Green over white, trawling at night. The lowest light tells you her heading."
   :pilot_boat    => "White over red, pilot ahead. The lowest light tells you her heading."
   :anchored_boat => "One white light, the same from all sides. It could as well be a sternlight, so keep clear."
-  :anchored_ship => "Two white lights and no sidelights. The higher one is at her bow. Any vessel at anchor may show both, but here only the ship does."
+  :anchored_ship => "Two white lights and no sidelights. The higher one is at her bow. A ship must show both, and a smaller vessel may."
 }
 
 // The one thing to remember from a sighting.

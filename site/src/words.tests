@@ -49,7 +49,7 @@ test "any other lesson is about the vessel that was really there" {
 
 table facts_to_teach(vessel: Vessel) -> (Str, Str) {
   :sailboat      => ("A sidelight with nothing above it means sail.", "Only an engine earns a masthead")
-  :schooner      => ("Red over green, sailing", "only the schooner does")
+  :schooner      => ("Red over green, sailing", "may show this pair, or leave it off")
   :motorboat     => ("One white light over a sidelight means power.", "astern, only her sternlight")
   :ship          => ("A big ship shows two masthead lights.", "The lower one is forward")
   :trawler       => ("Green over white, trawling", "The lowest light tells you her heading")
@@ -65,23 +65,17 @@ test "each vessel's reminder teaches her own lights" {
   }
 }
 
-test "she isn't told that a motorboat never shows two masthead lights, which Rule 23 allows" {
-  expect explanation(attempt(:ship, 130, :motorboat, 130))
-    == "She was a ship on 130°. You said a motorboat, which in this fleet never shows that pattern."
-}
-
 // The Rules let the first of each pair carry the lamps of the second: 25(c), 23(a)(ii) and 30(a).
 const may_also_show: [(Vessel, Vessel)] = [
   (:sailboat, :schooner), (:motorboat, :ship), (:anchored_boat, :anchored_ship),
 ]
 
-test "an answer that only this fleet rules out is told so, and that a real vessel may differ" {
+test "a smaller vessel is accepted for those lamps, and no lesson keeps them for the larger one" {
   for (named, real) in may_also_show {
     for heading in compass.headings {
       it = attempt(real, heading, named, heading)
-      if it.is_right() { continue }
-      expect lesson(it).contains(" may ") and lesson(it).contains("but here only the")
-      expect explanation(it).contains("in this fleet")
+      expect headline(it) == "That fits too"
+      expect lesson(it).contains(" may") and not lesson(it).contains("only")
     }
   }
 }

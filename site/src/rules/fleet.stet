@@ -14,10 +14,26 @@ pub table Vessel | label: Str      | activity: Str                 | rule: Str {
 
 pub fn Vessel.is_anchored(self) -> Bool { self is :anchored_boat | :anchored_ship }
 
+// A question shows a vessel's usual lamps. An answer may also rest on her other set, which has the
+// optional ones added or left off. If she has no such choice, the two sets are the same.
+pub type LampSet = usual | other
+
 // The lamps are listed from the highest down, which is the order in which a lookout reads them.
-pub fn Vessel.lamps(self) -> List<Lamp> {
+pub fn Vessel.lamps(self, lamp_set: LampSet = :usual) -> List<Lamp> {
   claim every i in 1..result.size { result[i - 1].height >= result[i].height }
 
+  usual = @usual_lamps()
+  if lamp_set == :usual { return usual }
+  match self {
+    :sailboat => [all_round(:red, 10, 139), all_round(:green, 10, 124)] + usual
+    :schooner => usual[2..]
+    :motorboat => [usual[0], masthead(56, 61)] + usual[1..]
+    :anchored_boat => [all_round(:white, 54, 47), all_round(:white, -58, 22)]
+    :ship | :trawler | :pilot_boat | :anchored_ship => usual
+  }
+}
+
+fn Vessel.usual_lamps(self) -> List<Lamp> {
   match self {
     :sailboat => [green_side(48, 9, 21), red_side(48, 9, 21), sternlight(-62, 17)]
     :schooner => [
@@ -75,8 +91,8 @@ fn all_round(color: Color, forward: Offset, height: Offset) -> Lamp {
 }
 
 // Green is always to starboard and red to port, and a vessel at anchor shows neither.
-pub proof fn lamps_are_rigged_properly(vessel: Vessel) {
-  claim every lamp in vessel.lamps() {
+pub proof fn lamps_are_rigged_properly(vessel: Vessel, lamp_set: LampSet) {
+  claim every lamp in vessel.lamps(lamp_set: lamp_set) {
     match lamp.arc {
       :starboard => lamp.color == :green and lamp.starboard > 0
       :port => lamp.color == :red and lamp.starboard < 0
@@ -85,5 +101,5 @@ pub proof fn lamps_are_rigged_properly(vessel: Vessel) {
     }
   }
 
-  claim vessel.is_anchored() == vessel.lamps().all(lamp => lamp.arc == :all_round)
+  claim vessel.is_anchored() == vessel.lamps(lamp_set: lamp_set).all(lamp => lamp.arc == :all_round)
 }

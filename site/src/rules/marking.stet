@@ -1,31 +1,31 @@
 // Marks an answer. The student is judged only on what she could see, and never on which vessel
 // happened to be out there.
 import ./compass { Heading }
-import ./fleet { Vessel }
+import ./fleet { LampSet, Vessel }
 import ./sighting { Pattern, Reading }
 
 pub type Verdict = fits | wrong_heading | wrong_type
 
-// The headings on which this vessel shows this pattern, clockwise from north.
+// The headings on which this vessel can show this pattern, clockwise from north.
 pub fn fitting_headings(vessel: Vessel, seen: Pattern) -> List<Heading> {
   claim every heading: Heading {
-    result.has(heading) == (Reading { vessel, heading }.pattern() == seen)
+    result.has(heading) == Reading { vessel, heading }.fits(seen)
   }
 
   // The list of headings leaves none out.
   prove every heading: Heading { compass.headings[heading / compass.step] == heading }
-  compass.headings.filter(heading => Reading { vessel, heading }.pattern() == seen)
+  compass.headings.filter(heading => Reading { vessel, heading }.fits(seen))
 }
 
 // This isn't told the true vessel or heading, so it can't favor them over another valid reading.
 pub fn mark(seen: Pattern, answer: Reading) -> Verdict {
-  claim (result == :fits) == (answer.pattern() == seen)
+  claim (result == :fits) == answer.fits(seen)
 
   // She's told that the type is wrong only if it can't show those lights from any angle.
   claim (result == :wrong_type)
-    == every heading: Heading { Reading { vessel: answer.vessel, heading }.pattern() != seen }
+    == every heading: Heading { not Reading { vessel: answer.vessel, heading }.fits(seen) }
 
-  if answer.pattern() == seen { return :fits }
+  if answer.fits(seen) { return :fits }
   if fitting_headings(answer.vessel, seen).is_empty() { :wrong_type } else { :wrong_heading }
 }
 
@@ -49,21 +49,27 @@ pub proof fn just_the_lawful_readings_fit(seen: Pattern, answer: Reading) {
 }
 
 // An answer that would have put the same dots on the screen is never marked wrong.
-pub proof fn same_picture_is_accepted(truth: Reading, answer: Reading) {
-  claim if answer.dots() == truth.dots() { mark(truth.pattern(), answer) == :fits }
+pub proof fn same_picture_is_accepted(truth: Reading, answer: Reading, lamp_set: LampSet) {
+  claim if answer.dots(lamp_set: lamp_set) == truth.dots() {
+    mark(truth.pattern(), answer) == :fits
+  }
 }
 
-// An answer that would have shown other colors, or more or fewer lights, is never marked right.
+// An answer that would have shown other colors, or more or fewer lights, with both sets of lamps is
+// never marked right.
 pub proof fn other_colors_are_refused(truth: Reading, answer: Reading) {
   claim if mark(truth.pattern(), answer) == :fits {
-    answer.dots().map(dot => dot.color) == truth.dots().map(dot => dot.color)
+    any lamp_set: LampSet {
+      answer.dots(lamp_set: lamp_set).map(dot => dot.color) == truth.dots().map(dot => dot.color)
+    }
   }
 }
 
 // Any lone white light is as good as any other, wherever on the vessel it hangs.
-pub proof fn lone_white_lights_are_alike(truth: Reading, answer: Reading) {
+pub proof fn lone_white_lights_are_alike(truth: Reading, answer: Reading, lamp_set: LampSet) {
   require truth.dots().size == 1 and truth.dots()[0].color == :white
-  require answer.dots().size == 1 and answer.dots()[0].color == :white
+  require answer.dots(lamp_set: lamp_set).size == 1
+  require answer.dots(lamp_set: lamp_set)[0].color == :white
   claim mark(truth.pattern(), answer) == :fits
 }
 
@@ -73,7 +79,8 @@ pub proof fn lone_white_lights_are_alike(truth: Reading, answer: Reading) {
 pub proof fn wrong_way_is_refused(truth: Reading, answer: Reading) {
   require not truth.vessel.is_anchored() and 70 <= truth.heading <= 290
   claim if mark(truth.pattern(), answer) == :fits {
-    answer.vessel == truth.vessel
+    not answer.vessel.is_anchored()
+      and (answer.vessel == truth.vessel or may_be_lit_like(answer.vessel) == truth.vessel)
       and (answer.heading < 180) == (truth.heading < 180)
       and (answer.heading == 180) == (truth.heading == 180)
   }

@@ -24,20 +24,23 @@ test "every answer to every pattern is marked as the textbook has it, with eithe
   }
 }
 
-test "a lone white light has four readings" {
+test "a lone white light has five readings" {
   astern = [Span { first: 295, last: 65 }]
   expect candidates(seen_of(:anchored_boat, 200)) == [
     Candidate { vessel: :sailboat, spans: astern },
+    Candidate { vessel: :schooner, spans: astern },
     Candidate { vessel: :motorboat, spans: astern },
     Candidate { vessel: :ship, spans: astern },
     Candidate { vessel: :anchored_boat, spans: [Span { first: 0, last: 355 }] },
   ]
 }
 
-test "two white lights in line may be either end of an anchored ship" {
+test "two white lights in line may be either end of a vessel at anchor" {
   ends = [Span { first: 0, last: 0 }, Span { first: 180, last: 180 }]
-  expect candidates(seen_of(:anchored_ship, 0))
-    == [Candidate { vessel: :anchored_ship, spans: ends }]
+  expect candidates(seen_of(:anchored_ship, 0)) == [
+    Candidate { vessel: :anchored_boat, spans: ends },
+    Candidate { vessel: :anchored_ship, spans: ends },
+  ]
 }
 
 test "the type is wrong only if no heading would mend the answer" {

@@ -54,7 +54,7 @@ pub fn loss_in(text: Str) -> Loss? {
   kept = sound_part(text)
   if json.try_decode<Undamaged>(text) is some(saved)
       and saved.attempts == kept.attempts
-      and saved.carried == kept.carried {
+      and saved.carried.filter(trouble => not trouble.is_forgiven()) == kept.carried {
     return none
   }
 

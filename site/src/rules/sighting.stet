@@ -1,6 +1,6 @@
 // What a lookout sees of a vessel in the dark: some colored dots, and the pattern that they make.
 import ./compass { Heading }
-import ./fleet { Vessel }
+import ./fleet { LampSet, Vessel }
 import ./lamps { Color, Lamp }
 
 // A vessel on a heading. It serves both for a question and for an answer.
@@ -15,10 +15,10 @@ fn dot_of(lamp: Lamp, heading: Heading) -> Dot {
 }
 
 // The page draws these dots and no others. They're listed from the highest down.
-pub fn Reading.dots(self) -> List<Dot> {
+pub fn Reading.dots(self, lamp_set: LampSet = :usual) -> List<Dot> {
   // A lamp appears when the viewer is within its arc, and only then.
   claim result
-    == @vessel.lamps()
+    == @vessel.lamps(lamp_set: lamp_set)
       .filter(lamp => lamp.arc.covers(compass.viewer_bearing(@heading)))
       .map(lamp => dot_of(lamp, @heading))
 
@@ -26,7 +26,7 @@ pub fn Reading.dots(self) -> List<Dot> {
   claim every i in 1..result.size { result[i - 1].height >= result[i].height }
 
   var dots = List<Dot>()
-  for lamp in @vessel.lamps() {
+  for lamp in @vessel.lamps(lamp_set: lamp_set) {
     if lamp.is_seen(@heading) { dots.push(dot_of(lamp, @heading)) }
   }
 
@@ -76,7 +76,14 @@ fn lean_of(upper: Dot, lower: Dot) -> Lean {
   if upper.right > lower.right { :right } else { :upright }
 }
 
-pub fn Reading.pattern(self) -> Pattern { pattern_of(@dots()) }
+pub fn Reading.pattern(self, lamp_set: LampSet = :usual) -> Pattern {
+  pattern_of(@dots(lamp_set: lamp_set))
+}
+
+// Whether she makes this pattern with either set of lamps.
+pub fn Reading.fits(self, seen: Pattern) -> Bool {
+  @pattern() == seen or @pattern(lamp_set: :other) == seen
+}
 
 // The colors that Rules 23 to 30 give each vessel, from the top down, with no arcs or geometry.
 pub spec fn colors_by_the_rules(reading: Reading) -> [Color] {

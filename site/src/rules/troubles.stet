@@ -16,7 +16,7 @@ pub fn Attempt.verdict(self) -> Verdict { marking.mark(@truth.pattern(), @answer
 pub fn Attempt.is_right(self) -> Bool {
   claim result == (@verdict() == :fits)
 
-  @answer.pattern() == @truth.pattern()
+  @answer.fits(@truth.pattern())
 }
 
 // Whether she misjudged the angle of a vessel under way. If she named the wrong type, her heading
@@ -77,6 +77,11 @@ pub data Trouble { miss: Attempt, owed: Int }
 pub Trouble is Json
 
 pub fn Trouble.pattern(self) -> Pattern { @miss.truth.pattern() }
+
+// It was a miss when only the usual lamps were accepted, and fits now.
+pub fn Trouble.is_forgiven(self) -> Bool {
+  @miss.is_right() and @miss.answer.pattern() != @pattern()
+}
 
 // The troubles are listed from the oldest to the newest.
 pub type Troubles { pub readonly open: List<Trouble> }

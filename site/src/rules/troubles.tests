@@ -24,7 +24,7 @@ test "missing a pattern again starts it over as the newest trouble" {
 }
 
 test "an answer about one pattern, right or wrong, leaves the other misses in their places" {
-  (first, last) = (attempt(:ship, 180, :ship, 0), attempt(:schooner, 270, :sailboat, 270))
+  (first, last) = (attempt(:ship, 180, :ship, 0), attempt(:schooner, 270, :trawler, 270))
   expect Troubles.after([first, miss, last, attempt(:trawler, 90, :trawler, 90)]).open == [
     Trouble { miss: first, owed: 2 },
     Trouble { miss, owed: 1 },

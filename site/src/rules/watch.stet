@@ -76,7 +76,7 @@ pub fn marks_what_was_shown(take watch: Watch, answer: Reading) -> Bool {
 
   shown = watch.dots()
   attempt = watch.answer(answer) else return true
-  attempt.is_right() == (answer.pattern() == sighting.pattern_of(shown))
+  attempt.is_right() == answer.fits(sighting.pattern_of(shown))
 }
 
 // Which sighting she's on, counting from 1.

@@ -22,7 +22,7 @@ test "a wrong heading is shown beside the truth, with the headings that would ha
     == "translate(-71.473 -58)"
   expect tab.attribute(css(".swatch:last-child .lamp-red"), "transform") == "translate(74 -58)"
   expect tab.texts(css(".fitting figcaption"))[0].starts_with("Your model.")
-  expect tab.texts(css(".facts li")) == ["Ship 070° to 175°"]
+  expect tab.texts(css(".facts li")) == ["Motorboat 070° to 175°", "Ship 070° to 175°"]
   expect tab.attribute(css(".bow"), "transform") == "rotate(270)"
 
   // The band runs from 67.5° to 177.5°, at a radius of 169.
@@ -57,7 +57,13 @@ fn find_lone_white_light() -> BrowserTab {
 }
 
 test "any valid reading of a lone white light is accepted" {
-  reading = each(("Sailboat", 65), ("Motorboat", 295), ("Ship", 0), ("Anchored boat", 180))
+  reading = each(
+    ("Sailboat", 65),
+    ("Schooner", 20),
+    ("Motorboat", 295),
+    ("Ship", 0),
+    ("Anchored boat", 180),
+  )
   tab = find_lone_white_light()
   misses = tab.count(css(".bells .wrong"))
   answer(tab, reading.0, reading.1)
@@ -65,6 +71,7 @@ test "any valid reading of a lone white light is accepted" {
   expect tab.count(css(".bells .wrong")) == misses and tab.count(css(".bells .right")) == 1
   expect tab.texts(css(".facts li")) == [
     "Sailboat 295° through north to 065°",
+    "Schooner 295° through north to 065°",
     "Motorboat 295° through north to 065°",
     "Ship 295° through north to 065°",
     "Anchored boat any heading",
@@ -84,6 +91,6 @@ test "two white lights in line are accepted from either end, and each end gets a
 
   answer(tab, "Anchored ship", each(0, 180))
   expect verdict(tab) == "Well read"
-  expect tab.texts(css(".facts li")) == ["Anchored ship 000° or 180°"]
+  expect tab.texts(css(".facts li")) == ["Anchored boat 000° or 180°", "Anchored ship 000° or 180°"]
   expect tab.count(css(".band")) == 2
 }

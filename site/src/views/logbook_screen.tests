@@ -74,7 +74,7 @@ test "the patterns to master are listed from the newest, with what's owed on eac
 test "a miss outlasts a reload, and comes back until it has been read right twice" {
   set_time_limit(120s)
   tab = open_tab("/")
-  answer(tab, "Motorboat", 130)
+  answer(tab, "Trawler", 130)
   tab.reload()
   var returns = 0
   for _ in 0..20 {

@@ -1,6 +1,6 @@
 // How the page says things.
 import ./rules/compass { Heading }
-import ./rules/fleet { Vessel }
+import ./rules/fleet { LampSet, Vessel }
 import ./rules/marking { Span }
 import ./rules/questions { Reason }
 import ./rules/rescue { Loss }
@@ -45,12 +45,23 @@ pub fn label_and_heading(reading: Reading) -> Text {
   "{reading.vessel.label} on {degrees(reading.heading)}"
 }
 
+// How these lamps differ from her usual ones, if they do.
+pub table change_of_lamps(vessel: Vessel, lamp_set: LampSet) -> Str? {
+  :sailboat      | :other => "with red over green added"
+  :schooner      | :other => "with red over green left off"
+  :motorboat     | :other => "with a second masthead light added"
+  :anchored_boat | :other => "with a second anchor light added"
+  _              | _      => none
+}
+
 pub fn explanation(attempt: Attempt) -> Text {
   truth = "She was {vessel_on_heading(attempt.truth)}"
+  lamps = change_of_lamps(attempt.answer.vessel, attempt.lamp_set()).map(it => " {it}") else ""
   match attempt.verdict() {
     :fits if attempt.answer == attempt.truth => "{truth}, just as you said."
-    :fits => "{truth}. You said {vessel_on_heading(attempt.answer)}, which shows the same pattern."
-    :wrong_heading => "{truth}. Your {attempt.answer.vessel.label.lower_ascii()} can show that pattern, but not on {degrees(attempt.answer.heading)}."
+    :fits =>
+      "{truth}. You said {vessel_on_heading(attempt.answer)}, which shows the same pattern{lamps}."
+    :wrong_heading => "{truth}. Your {attempt.answer.vessel.label.lower_ascii()} can show that pattern{lamps}, but not on {degrees(attempt.answer.heading)}."
     :wrong_type => "{truth}. You said {a_vessel(attempt.answer.vessel)}, which in this fleet never shows that pattern."
   }
 }

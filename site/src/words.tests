@@ -106,3 +106,38 @@ test "a reading that fits is never told off, even if it wasn't the real one" {
 }
 
 expect spans([Span { first: 0, last: 0 }, Span { first: 180, last: 180 }]) == "000° or 180°"
+
+test "she's told which lamps her type would need, even if her heading was wrong" {
+  expect [
+    attempt(:ship, 120, :motorboat, 150),
+    attempt(:ship, 120, :motorboat, 240),
+    attempt(:sailboat, 90, :schooner, 150),
+    attempt(:schooner, 180, :sailboat, 175),
+    attempt(:anchored_ship, 90, :anchored_boat, 45),
+  ].map(it => explanation(it))
+    == [
+      "She was a ship on 120°. You said a motorboat on 150°, which shows the same pattern with a second masthead light added.",
+      "She was a ship on 120°. Your motorboat can show that pattern with a second masthead light added, but not on 240°.",
+      "She was a sailboat on 090°. You said a schooner on 150°, which shows the same pattern with red over green left off.",
+      "She was a schooner on 180°. Your sailboat can show that pattern with red over green added, but not on 175°.",
+      "She was an anchored ship on 090°. You said an anchored boat on 045°, which shows the same pattern with a second anchor light added.",
+    ]
+}
+
+test "no lamps are spoken of when her usual ones would do, or when neither set would" {
+  expect explanation(attempt(:anchored_boat, 90, :motorboat, 180))
+    == "She was an anchored boat on 090°. Your motorboat can show that pattern, but not on 180°."
+  expect explanation(attempt(:trawler, 90, :motorboat, 90))
+    == "She was a trawler on 090°. You said a motorboat, which in this fleet never shows that pattern."
+}
+
+test "there are words for every set of lamps that isn't a vessel's usual one" {
+  for vessel in Vessel.all {
+    is_alike = vessel.lamps(lamp_set: :other) == vessel.lamps()
+    expect (change_of_lamps(vessel, :other) is none) == is_alike
+  }
+}
+
+expect headline(attempt(:anchored_boat, 90, :anchored_ship, 90)) == "Not that type"
+expect headline(attempt(:anchored_boat, 90, :motorboat, 180)) == "Not on that heading"
+expect headline(attempt(:anchored_boat, 90, :schooner, 20)) == "That fits too"

@@ -107,11 +107,39 @@ pub fn spans_of(headings: [Heading]) -> List<Span> {
   spans
 }
 
-pub data Candidate { key vessel: Vessel, spans: List<Span> }
+// The lamps with which to show this vessel as an answer to this pattern. They're her usual ones,
+// unless she makes it only with the others.
+pub fn lamp_set_for(vessel: Vessel, seen: Pattern) -> LampSet {
+  claim (result == :other)
+    == (is_ever_made(vessel, :other, seen) and not is_ever_made(vessel, :usual, seen))
+
+  fitting = fitting_headings(vessel, seen)
+  is_usual = fitting.any(heading => Reading { vessel, heading }.pattern() == seen)
+  if is_usual or fitting.is_empty() { :usual } else { :other }
+}
+
+spec fn is_ever_made(vessel: Vessel, lamp_set: LampSet, seen: Pattern) -> Bool {
+  any heading: Heading {
+    Reading { vessel, heading }.pattern(lamp_set: lamp_set) == seen
+  }
+}
+
+// Dawn never contradicts its verdict: with those lamps, her answer shows the pattern that she saw
+// just when it was accepted.
+pub proof fn shown_lamps_bear_out_the_verdict(seen: Pattern, answer: Reading) {
+  claim (answer.pattern(lamp_set: lamp_set_for(answer.vessel, seen)) == seen)
+    == (mark(seen, answer) == :fits)
+}
+
+pub data Candidate { key vessel: Vessel, spans: List<Span>, lamp_set: LampSet = :usual }
 
 // Every vessel that could be showing this pattern, with the headings on which it would.
 pub fn candidates(seen: Pattern) -> List<Candidate> {
   Vessel.all
-    .map(vessel => Candidate { vessel, spans: spans_of(fitting_headings(vessel, seen)) })
+    .map(vessel => Candidate {
+      vessel,
+      spans: spans_of(fitting_headings(vessel, seen)),
+      lamp_set: lamp_set_for(vessel, seen),
+    })
     .filter(candidate => not candidate.spans.is_empty())
 }

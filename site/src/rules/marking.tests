@@ -28,7 +28,7 @@ test "a lone white light has five readings" {
   astern = [Span { first: 295, last: 65 }]
   expect candidates(seen_of(:anchored_boat, 200)) == [
     Candidate { vessel: :sailboat, spans: astern },
-    Candidate { vessel: :schooner, spans: astern },
+    Candidate { vessel: :schooner, spans: astern, lamp_set: :other },
     Candidate { vessel: :motorboat, spans: astern },
     Candidate { vessel: :ship, spans: astern },
     Candidate { vessel: :anchored_boat, spans: [Span { first: 0, last: 355 }] },
@@ -38,7 +38,7 @@ test "a lone white light has five readings" {
 test "two white lights in line may be either end of a vessel at anchor" {
   ends = [Span { first: 0, last: 0 }, Span { first: 180, last: 180 }]
   expect candidates(seen_of(:anchored_ship, 0)) == [
-    Candidate { vessel: :anchored_boat, spans: ends },
+    Candidate { vessel: :anchored_boat, spans: ends, lamp_set: :other },
     Candidate { vessel: :anchored_ship, spans: ends },
   ]
 }
@@ -58,10 +58,10 @@ test "the candidates cover the headings that fit, and no others" {
     for candidate in candidates(truth.pattern()) {
       for span in candidate.spans {
         for steps in 0..=(span.last - span.first).floor_mod(360) / 5 {
-          listed.add(Reading {
-            vessel: candidate.vessel,
-            heading: compass.turned(span.first, steps),
-          })
+          reading = Reading { vessel: candidate.vessel, heading: compass.turned(span.first, steps) }
+          listed.add(reading)
+          expect (candidate.lamp_set == :usual)
+            == (textbook_lights(reading) == textbook_lights(truth))
         }
       }
     }

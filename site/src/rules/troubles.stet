@@ -2,7 +2,7 @@
 // better of.
 import json { Json }
 import ./compass { Heading }
-import ./fleet { Vessel }
+import ./fleet { LampSet, Vessel }
 import ./lamps { Arc }
 import ./marking { Verdict }
 import ./sighting { Pattern, Reading }
@@ -12,6 +12,9 @@ pub data Attempt { truth: Reading, answer: Reading }
 pub Attempt is Json
 
 pub fn Attempt.verdict(self) -> Verdict { marking.mark(@truth.pattern(), @answer) }
+
+// The lamps with which her answer is drawn and described.
+pub fn Attempt.lamp_set(self) -> LampSet { marking.lamp_set_for(@answer.vessel, @truth.pattern()) }
 
 pub fn Attempt.is_right(self) -> Bool {
   claim result == (@verdict() == :fits)

@@ -50,6 +50,7 @@ test "the angle is blamed only when it was misjudged" {
   expect not miss.is_angle_missed()
   expect attempt(:trawler, 90, :trawler, 270).is_angle_missed()
   expect attempt(:trawler, 90, :pilot_boat, 270).is_angle_missed()
+  expect attempt(:ship, 120, :motorboat, 240).is_angle_missed()
   expect not attempt(:anchored_boat, 90, :sailboat, 90).is_angle_missed()
 
   // A sternlight might well be an anchor light, which says nothing of her heading.

@@ -4,6 +4,10 @@ h2 { font: 600 1.8rem/1.3 var(--font-heading); }
 
 .why { font-size: 0.85rem; }
 
+.facts small { display: block; }
+
+.facts li > :last-child { text-align: right; }
+
 .fitting > :global(svg) {
   width: min(100%, 48dvh);
   margin-inline: auto;

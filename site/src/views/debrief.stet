@@ -34,7 +34,16 @@ pub view Debrief(attempt: Attempt) {
       <h3>"Every reading that fits"</h3>
       <ul class="facts">
         for candidate in marking.candidates(attempt.truth.pattern()) {
-          <li><b>{candidate.vessel.label}</b>" "<span>{words.spans(candidate.spans)}</span></li>
+          <li>
+            <span>
+              <b>{candidate.vessel.label}</b>
+              if words.change_of_lamps(candidate.vessel, candidate.lamp_set) is some(change) {
+                " "<small class="muted">{change}</small>
+              }
+            </span>
+            " "
+            <span>{words.spans(candidate.spans)}</span>
+          </li>
         }
       </ul>
     </div>

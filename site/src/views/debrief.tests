@@ -1,7 +1,9 @@
 import test_tabs { BrowserTab, css, open_tab }
 import ../helpers {
-  answer, go_on, heading_shown, lamp_colors, lights_in_the_dark, reload_after_missing, verdict,
+  answer, go_on, heading_shown, lamp_colors, lights_in_the_dark, reload_after_missing, revealed,
+  verdict,
 }
+import ../rules/helpers as rule_helpers { attempt, textbook_lights }
 import ../rules/sighting { Reading }
 
 with test_tabs
@@ -22,7 +24,8 @@ test "a wrong heading is shown beside the truth, with the headings that would ha
     == "translate(-71.473 -58)"
   expect tab.attribute(css(".swatch:last-child .lamp-red"), "transform") == "translate(74 -58)"
   expect tab.texts(css(".fitting figcaption"))[0].starts_with("Your model.")
-  expect tab.texts(css(".facts li")) == ["Motorboat 070° to 175°", "Ship 070° to 175°"]
+  expect tab.texts(css(".facts li"))
+    == ["Motorboat with a second masthead light added 070° to 175°", "Ship 070° to 175°"]
   expect tab.attribute(css(".bow"), "transform") == "rotate(270)"
 
   // The band runs from 67.5° to 177.5°, at a radius of 169.
@@ -71,7 +74,7 @@ test "any valid reading of a lone white light is accepted" {
   expect tab.count(css(".bells .wrong")) == misses and tab.count(css(".bells .right")) == 1
   expect tab.texts(css(".facts li")) == [
     "Sailboat 295° through north to 065°",
-    "Schooner 295° through north to 065°",
+    "Schooner with red over green left off 295° through north to 065°",
     "Motorboat 295° through north to 065°",
     "Ship 295° through north to 065°",
     "Anchored boat any heading",
@@ -82,15 +85,51 @@ test "any valid reading of a lone white light is accepted" {
   expect band.ends_with(if reading.0 == "Anchored boat" { " -7.4 -168.8" } else { " 156.1 -64.7" })
 }
 
-test "two white lights in line are accepted from either end, and each end gets a band" {
+// The question is this vessel, within 20° of this heading, showing the same lights.
+fn open_showing(truth: Reading) -> BrowserTab {
   tab = open_tab("/")
   for _ in 0..30 {
-    reload_after_missing(tab, Reading { vessel: :anchored_ship, heading: 0 })
-    if lights_in_the_dark(tab) == "white over white, in line" { break }
+    reload_after_missing(tab, truth)
+    if lights_in_the_dark(tab) == textbook_lights(truth) { return tab }
   }
 
+  panic("those lights never came up")
+}
+
+test "two white lights in line are accepted from either end, and each end gets a band" {
+  tab = open_showing(Reading { vessel: :anchored_ship, heading: 0 })
   answer(tab, "Anchored ship", each(0, 180))
   expect verdict(tab) == "Well read"
-  expect tab.texts(css(".facts li")) == ["Anchored boat 000° or 180°", "Anchored ship 000° or 180°"]
+  expect tab.texts(css(".facts li"))
+    == ["Anchored boat with a second anchor light added 000° or 180°", "Anchored ship 000° or 180°"]
   expect tab.count(css(".band")) == 2
+}
+
+test "dawn accepts the optional lamps and no others, and lists the readings that need them" {
+  set_time_limit(120s)
+  power: List<Text> = [
+    "Motorboat with a second masthead light added 070° to 175°",
+    "Ship 070° to 175°",
+  ]
+  anchor: List<Text> = [
+    "Anchored boat with a second anchor light added 005° to 175°",
+    "Anchored ship 005° to 175°",
+  ]
+  small: List<Text> = ["Motorboat 070° to 175°"]
+  bare: List<Text> = ["Sailboat 070° to 175°", "Schooner with red over green left off 070° to 175°"]
+  lit: List<Text> = ["Sailboat with red over green added 180°", "Schooner 180°"]
+  (it, headline, list) = each(
+    (attempt(:ship, 120, :motorboat, 150), "That fits too", power),
+    (attempt(:ship, 120, :motorboat, 240), "Not on that heading", power),
+    (attempt(:motorboat, 120, :ship, 120), "Not that type", small),
+    (attempt(:sailboat, 90, :schooner, 150), "That fits too", bare),
+    (attempt(:schooner, 180, :sailboat, 180), "That fits too", lit),
+    (attempt(:schooner, 180, :sailboat, 175), "Not on that heading", lit),
+    (attempt(:anchored_ship, 90, :anchored_boat, 45), "That fits too", anchor),
+    (attempt(:anchored_ship, 90, :anchored_boat, 270), "Not on that heading", anchor),
+  )
+  tab = open_showing(it.truth)
+  answer(tab, it.answer.vessel.label, it.answer.heading)
+  expect revealed(tab).vessel == it.truth.vessel
+  expect verdict(tab) == headline and tab.texts(css(".facts li")) == list
 }

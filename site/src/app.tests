@@ -76,6 +76,18 @@ test "in a window of any shape, she sees the lights, the control that she's on, 
   expect not tab.overflows_horizontally(css("html"))
 }
 
+test "in the smallest windows, a verdict that speaks of optional lamps is in sight too" {
+  set_time_limit(120s)
+  (width, height) = each((340, 640), (568, 280), (667, 331))
+  tab = open_tab("/")
+  tab.resize(width, height)
+  answer(tab, "Motorboat", 240)
+  wait(1s)
+  screen = BoundingBox { x: 0.0, y: 0.0, width: F64(width), height: F64(height) }
+  expect is_in_sight(tab, css("#verdict"), screen)
+  expect not tab.overflows_horizontally(css("html"))
+}
+
 test "the drill goes on when the browser can't save" {
   tab = open_tab("/")
   tab.set_storage_full(true)

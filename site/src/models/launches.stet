@@ -3,7 +3,7 @@ import ./fittings { amidships, mast, yard }
 import ./hulls { Hull }
 import ./solids { Block, Face, at, rope, spar }
 
-pub fn motorboat() -> Model {
+pub fn motorboat(has_foremast: Bool = false) -> Model {
   saloon = Block {
     aft: -42.0,
     fore: 40.0,
@@ -24,6 +24,8 @@ pub fn motorboat() -> Model {
     has_windows: true,
   }
 
+  var structures: List<List<Face>> = [saloon.faces() + flybridge.faces() + mast(2.0, 53.0, 79.0) + yard(2.0, 7.0, 66.0)]
+  if has_foremast { structures.push(mast(56.0, 25.0, 60.0)) }
   Model {
     hull: Hull {
       stern: -74.0,
@@ -34,7 +36,7 @@ pub fn motorboat() -> Model {
       paint: :white,
       trim: :teal,
     },
-    structures: [saloon.faces() + flybridge.faces() + mast(2.0, 53.0, 79.0) + yard(2.0, 7.0, 66.0)],
+    structures,
   }
 }
 

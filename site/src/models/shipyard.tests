@@ -16,9 +16,10 @@ fn distance(point: Point, face: Face) -> F64 {
 }
 
 test "no lamp hangs in the air" {
+  lamp_set = each(LampSet.usual, LampSet.other)
   for vessel in Vessel.all {
-    faces = faces_of(model_of(vessel))
-    for lamp in vessel.lamps() {
+    faces = faces_of(model_of(vessel, lamp_set: lamp_set))
+    for lamp in vessel.lamps(lamp_set: lamp_set) {
       point = at(F64(lamp.forward), F64(lamp.starboard), F64(lamp.height))
       expect faces.any(face => distance(point, face) <= 4.0)
     }

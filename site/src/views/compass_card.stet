@@ -5,7 +5,7 @@ import ../models/shipyard
 import ../models/solids
 import ../models/yachts
 import ../rules/compass { Heading }
-import ../rules/fleet { Vessel }
+import ../rules/fleet { LampSet, Vessel }
 import ../rules/lamps { Lamp }
 import ./lights { Letter }
 import ./model_view { Shapes }
@@ -15,10 +15,11 @@ pub view CompassCard(
   vessel: Vessel?,
   heading: Heading,
   is_lit: Bool,
+  lamp_set: LampSet = :usual,
   children: view() = view() {},
 ) {
-  live model = if vessel is some(named) { shipyard.model_of(named) } else { yachts.bare_hull() }
-  live lamps = if is_lit and vessel is some(named) { named.lamps() } else { List<Lamp>() }
+  live model = if vessel is some(named) { shipyard.model_of(named, lamp_set: lamp_set) } else { yachts.bare_hull() }
+  live lamps = if is_lit and vessel is some(named) { named.lamps(lamp_set: lamp_set) } else { List<Lamp>() }
   live viewpoint = Camera { heading: F64(heading), tilt: dial.tilt }
 
   <svg viewBox="{dial.left} {dial.top} {dial.width} {dial.height}" aria-hidden="true">

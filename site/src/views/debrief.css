@@ -6,7 +6,7 @@ h2 { font: 600 1.8rem/1.3 var(--font-heading); }
 
 .facts small { display: block; }
 
-.facts li > :last-child { text-align: right; }
+.facts li > :last-child { flex: none; }
 
 .fitting > :global(svg) {
   width: min(100%, 48dvh);

@@ -26,7 +26,11 @@ pub view Debrief(attempt: Attempt) {
     if not attempt.is_right() {
       <div class="pair">
         <Swatch title="You saw" reading={attempt.truth}/>
-        <Swatch title="Your answer would show" reading={attempt.answer}/>
+        <Swatch
+          title="Your answer would show"
+          reading={attempt.answer}
+          lamp_set={attempt.lamp_set()}
+        />
       </div>
     }
     <FittingHeadings attempt={attempt}/>
@@ -63,10 +67,11 @@ pub view Debrief(attempt: Attempt) {
 view FittingHeadings(attempt: Attempt) {
   live is_own_model = attempt.verdict() != :wrong_type
   live shown = if @is_own_model { attempt.answer } else { attempt.truth }
+  live lamp_set = marking.lamp_set_for(@shown.vessel, attempt.truth.pattern())
   live spans = marking.spans_of(marking.fitting_headings(@shown.vessel, attempt.truth.pattern()))
 
   <figure class="fitting" class.small={not attempt.is_right()}>
-    <CompassCard vessel={@shown.vessel} heading={@shown.heading} is_lit={true}>
+    <CompassCard vessel={@shown.vessel} heading={@shown.heading} is_lit={true} lamp_set={@lamp_set}>
       for span in @spans key span.first {
         sweep = (span.last - span.first).floor_mod(360) + compass.step
         start = F64(span.first) - F64(compass.step) / 2.0

@@ -133,3 +133,47 @@ test "dawn accepts the optional lamps and no others, and lists the readings that
   expect revealed(tab).vessel == it.truth.vessel
   expect verdict(tab) == headline and tab.texts(css(".facts li")) == list
 }
+
+test "her model and her answer's picture carry the lamps that her type needs, on any heading" {
+  set_time_limit(120s)
+  (it, lights) = each(
+    (attempt(:ship, 120, :motorboat, 150), "white over white over green"),
+    (attempt(:ship, 120, :motorboat, 240), "white over white over red"),
+    (attempt(:schooner, 180, :sailboat, 175), "red over green over green"),
+    (attempt(:sailboat, 90, :schooner, 270), "a lone red light"),
+    (attempt(:anchored_ship, 90, :anchored_boat, 270), "white over white, higher on the left"),
+    // Her usual lamps could show these lights, so she keeps them.
+    (attempt(:anchored_boat, 90, :motorboat, 180), "white over green beside red"),
+  )
+  colors =
+    ["white", "red", "green"].flat_map(color => List.filled(Size(lights.count(color)), "{color}"))
+  tab = open_showing(it.truth)
+  answer(tab, it.answer.vessel.label, it.answer.heading)
+  expect lamp_colors(tab, ".fitting .model-lamp") == colors
+  expect lamp_colors(tab, ".fitting .arc.seen") == colors
+  expect tab.count(css(".band")) == 1
+  if it.is_right() { return }
+  for screen in ["Drill", "Logbook"] {
+    tab.click(screen)
+    expect tab.texts(css(".swatch:last-child figcaption")) == ["Your answer would show {lights}"]
+    expect lamp_colors(tab, ".swatch:last-child .lamp") == colors
+  }
+}
+
+test "the motorboat has a mast for her second light, and the band of the ship's headings" {
+  tab = open_tab("/")
+  masts = css(`polygon[stroke-width="2.2"]:is(#turntable *, .fitting *)`)
+  tab.click("Motorboat")
+  expect tab.count(masts) == 1
+  answer(tab, "Motorboat", 240)
+  expect tab.count(masts) == 2
+  band = tab.attribute(css(".band"), "d") else ""
+  expect band.starts_with("M 156.1 -64.7 ") and band.ends_with(" 7.4 168.8")
+}
+
+test "after a wrong type, her answer and the real vessel both have their usual lamps" {
+  tab = open_tab("/")
+  answer(tab, "Schooner", 90)
+  expect lamp_colors(tab, ".swatch:last-child .lamp") == ["red", "green", "green"]
+  expect lamp_colors(tab, ".fitting .model-lamp") == ["white", "white", "green"]
+}

@@ -1,5 +1,6 @@
 // Draws the dots that the rules give. Every lamp has the same size and brightness, so that nothing
 // but its color and place says what it is.
+import ../rules/fleet { LampSet }
 import ../rules/lamps { Color }
 import ../rules/sighting { Dot, Reading }
 import ../saved
@@ -45,14 +46,14 @@ pub view Glows() {
 }
 
 // A small picture of some lights, with the words for them.
-pub view Swatch(title: Str, reading: Reading) {
-  live dots = reading.dots()
+pub view Swatch(title: Str, reading: Reading, lamp_set: LampSet = :usual) {
+  live dots = reading.dots(lamp_set: lamp_set)
   live middle = middle_of(@dots)
 
   <figure class="swatch">
     <svg viewBox="{@middle.0 - 140.0} {@middle.1 - 72.0} 280 144" aria-hidden="true">
       <Lights dots={@dots}/>
     </svg>
-    <figcaption><small>{title}</small>" "{reading.pattern().words()}</figcaption>
+    <figcaption><small>{title}</small>" "{sighting.pattern_of(@dots).words()}</figcaption>
   </figure>
 }

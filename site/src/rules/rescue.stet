@@ -14,12 +14,17 @@ fn as_the_page_wrote_it(text: Str) -> Logbook? {
   if json.encode(book) == text { book } else { none }
 }
 
+// A trouble holds an attempt, which holds two readings. Braces that enclose more than that are
+// passed over, or deeply nested text would be read again at every level.
+const trouble_depth = 3
+
 // Each pair of braces is read by itself, since one stray character would make the whole text fail
 // as JSON.
 fn pieced_together(text: Str) -> Logbook {
   var attempts = List<Attempt>(), carried = List<Trouble>(), openings = List<Int>()
   for at, byte in text.bytes {
     if byte == '{' { openings.push(at) }
+    if openings.size > trouble_depth { _ = openings.remove(0) }
     if byte != '}' { continue }
     start = openings.pop() else continue
     piece = text[start..at + 1]

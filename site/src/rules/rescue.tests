@@ -81,3 +81,8 @@ test "an old miss that makes no sense is a loss, and isn't saved again" {
 
 // Earlier pages wrote no `carried`, and a later one may add a field.
 expect loss_in(`{"attempts":[]}`) is none and loss_in(`{"attempts":[],"added":1}`) is none
+
+test "deeply nested text is passed over quickly, and costs her nothing after it" {
+  junk = `{"a":`.repeat(20_000) + "1" + "}".repeat(20_000)
+  expect sound_part(junk + json.encode(sample)) == sample
+}

@@ -1,9 +1,8 @@
 import json
 import test_tabs { BrowserTab, css, open_tab }
 import ./helpers { answer, answer_rightly, figures, open_with, storage_key, verdict }
-import ./rules/helpers as rule_helpers { Exchange, attempt, fits_textbook, plain_troubles }
+import ./rules/helpers as rule_helpers { Damage, attempt, saved_with_damage }
 import ./rules/troubles { Trouble }
-import ./words
 
 with test_tabs
 
@@ -35,40 +34,16 @@ test "an older miss stays open beside one that makes no sense" {
   expect tab.texts(css(".mix-up b, .owed")) == ["Pilot boat on 090°", "Read it right 1 more time"]
 }
 
-// Each spoils a saved answer by replacing some of its text. The last five aren't even JSON then.
-table Damage     | sound: Str   | spoiled: Str {
-  wild_heading   | `"heading":` | `"heading":-1`
-  unknown_vessel | `"vessel":"` | `"vessel":"old_`
-  missing_part   | `"answer"`   | `"other"`
-  lost_quote     | `"truth"`    | `"truth`
-  lost_opening   | `{"vessel"`  | `"vessel"`
-  lost_closing   | `}}`         | ""
-  stray_opening  | `"answer"`   | `{["answer"`
-  stray_closing  | `"answer"`   | `]}"answer"`
-}
-
-test "whichever answers are damaged, and however, she keeps the rest and is told" (
-  entries: List<(Exchange, Damage?)>,
-) {
-  set_time_limit(120s)
-  saved = entries.map(((exchange, damage)) => {
-    text = json.encode(exchange.attempt())
-    if damage is some(it) { text.replace_first(it.sound, it.spoiled) } else { text }
-  })
-
-  tab = open_with(`{"attempts":[` + saved.join(",") + `],"carried":[]}`)
-  sound = entries.filter(it => it.1 is none).map(it => it.0.attempt())
-  told = if sound.is_empty() { all_lost } else { some_lost }
-  expect notices(tab) == if sound.size == entries.size { List<Text>() } else { [told] }
+test "however an answer is damaged, she's told, and is shown the rest" {
+  damage = Damage.all[each(0..Damage.all.size)]
+  tab = open_with(saved_with_damage([
+    (attempt(:ship, 120, :trawler, 120), none),
+    (attempt(:ship, 180, :ship, 0), damage),
+    (attempt(:sailboat, 90, :sailboat, 90), none),
+  ]))
+  expect notices(tab) == [some_lost]
   tab.click("Logbook")
-  open = plain_troubles(sound).reversed()
-  expect tab.texts(css(".mix-up b")) == open.map(it => words.label_and_heading(it.miss.truth))
-  expect figures(tab)
-    == if sound.is_empty() {
-      List<Text>()
-    } else {
-      ["{sound.size}", "{sound.count(fits_textbook) * 100 / sound.size}%", "{open.size}"]
-    }
+  expect figures(tab) == ["2", "50%", "1"] and tab.texts(css(".mix-up b")) == ["Ship on 120°"]
 }
 
 test "she's told that some of her logbook couldn't be read, until an answer has been saved" {

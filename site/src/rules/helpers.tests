@@ -1,3 +1,4 @@
+import json
 import ./compass { Heading }
 import ./fleet { Vessel }
 import ./sighting { Reading }
@@ -92,4 +93,25 @@ pub fn plain_troubles(attempts: [Attempt]) -> List<Trouble> {
   }
 
   open
+}
+
+// Each spoils a saved answer by replacing some of its text. The last five aren't even JSON then.
+pub table Damage     | sound: Str   | spoiled: Str {
+  wild_heading   | `"heading":` | `"heading":-1`
+  unknown_vessel | `"vessel":"` | `"vessel":"old_`
+  missing_part   | `"answer"`   | `"other"`
+  lost_quote     | `"truth"`    | `"truth`
+  lost_opening   | `{"vessel"`  | `"vessel"`
+  lost_closing   | `}}`         | ""
+  stray_opening  | `"answer"`   | `{["answer"`
+  stray_closing  | `"answer"`   | `]}"answer"`
+}
+
+pub fn saved_with_damage(answers: [(Attempt, Damage?)]) -> Text {
+  texts = answers.map(((answer, damage)) => {
+    text = json.encode(answer)
+    if damage is some(it) { text.replace_first(it.sound, it.spoiled) } else { text }
+  })
+
+  `{"attempts":[` + texts.join(",") + `],"carried":[]}`
 }

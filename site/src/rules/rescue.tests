@@ -1,4 +1,4 @@
-import ./helpers { Exchange, attempt, plain_troubles }
+import ./helpers { Damage, Exchange, attempt, plain_troubles, saved_with_damage }
 
 test "a logbook that the page saved is read back whole" (
   older: List<Exchange>,
@@ -12,6 +12,16 @@ test "a logbook that the page saved is read back whole" (
   for text in [json.encode(book), json.pretty(json.encode(book))] {
     expect sound_part(text) == book and loss_in(text) is none
   }
+}
+
+test "whichever answers are damaged, and however, the rest are kept in order and the loss is known" (
+  answers: List<(Attempt, Damage?)>,
+) {
+  text = saved_with_damage(answers)
+  sound = answers.filter(it => it.1 is none).map(it => it.0)
+  expect sound_part(text) == Logbook { attempts: sound }
+  loss = if sound.is_empty() { Loss.whole } else { Loss.part }
+  expect loss_in(text) == if sound.size == answers.size { none } else { some(loss) }
 }
 
 const sample = Logbook {

@@ -24,7 +24,9 @@ pub fn motorboat(has_foremast: Bool = false) -> Model {
     has_windows: true,
   }
 
-  var structures: List<List<Face>> = [saloon.faces() + flybridge.faces() + mast(2.0, 53.0, 79.0) + yard(2.0, 7.0, 66.0)]
+  var structures: List<List<Face>> = [
+    saloon.faces() + flybridge.faces() + mast(2.0, 53.0, 79.0) + yard(2.0, 7.0, 66.0),
+  ]
   if has_foremast { structures.push(mast(56.0, 25.0, 60.0)) }
   Model {
     hull: Hull {

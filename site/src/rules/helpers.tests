@@ -96,7 +96,7 @@ pub fn plain_troubles(attempts: [Attempt]) -> List<Trouble> {
 }
 
 // Each spoils a saved answer by replacing some of its text. The last five aren't even JSON then.
-pub table Damage     | sound: Str   | spoiled: Str {
+pub table Damage | sound: Str   | spoiled: Str {
   wild_heading   | `"heading":` | `"heading":-1`
   unknown_vessel | `"vessel":"` | `"vessel":"old_`
   missing_part   | `"answer"`   | `"other"`

@@ -2,7 +2,7 @@
 // happened to be out there.
 import ./compass { Heading }
 import ./fleet { LampSet, Vessel }
-import ./sighting { Pattern, Reading }
+import ./sighting { Pattern, Reading, may_be_lit_like }
 
 pub type Verdict = fits | wrong_heading | wrong_type
 
@@ -29,23 +29,13 @@ pub fn mark(seen: Pattern, answer: Reading) -> Verdict {
   if fitting_headings(answer.vessel, seen).is_empty() { :wrong_type } else { :wrong_heading }
 }
 
-// The vessel whose usual lights this one may show in place of her own, by Rules 25(c), 23(a)(ii)
-// and 30(a).
-pub spec fn may_be_lit_like(vessel: Vessel) -> Vessel {
-  match vessel {
-    :sailboat => :schooner
-    :schooner => :sailboat
-    :motorboat => :ship
-    :anchored_boat => :anchored_ship
-    :ship | :trawler | :pilot_boat | :anchored_ship => vessel
-  }
-}
-
 // A student who knows those options never loses by it, and no other option is accepted.
 pub proof fn just_the_lawful_readings_fit(seen: Pattern, answer: Reading) {
   spec lit_otherwise = Reading { ..answer, vessel: may_be_lit_like(answer.vessel) }
   claim (mark(seen, answer) == :fits)
     == (answer.pattern() == seen or lit_otherwise.pattern() == seen)
+
+  sighting.other_lamps_follow_the_rules(answer)
 }
 
 // An answer that would have put the same dots on the screen is never marked wrong.
@@ -87,6 +77,8 @@ pub proof fn wrong_way_is_refused(truth: Reading, answer: Reading) {
 
   sighting.lights_follow_the_rules(truth)
   sighting.lights_follow_the_rules(answer)
+  sighting.lights_follow_the_rules(Reading { ..answer, vessel: may_be_lit_like(answer.vessel) })
+  sighting.other_lamps_follow_the_rules(answer)
 }
 
 // A run of neighboring headings, clockwise from `first` to `last`. It may pass through north.
@@ -129,6 +121,18 @@ spec fn is_ever_made(vessel: Vessel, lamp_set: LampSet, seen: Pattern) -> Bool {
 pub proof fn shown_lamps_bear_out_the_verdict(seen: Pattern, answer: Reading) {
   claim (answer.pattern(lamp_set: lamp_set_for(answer.vessel, seen)) == seen)
     == (mark(seen, answer) == :fits)
+
+  prove every heading: Heading {
+    if answer.pattern(lamp_set: :other) == seen
+        and Reading { ..answer, heading }.pattern() == seen {
+      answer.pattern() == seen
+    }
+  } by {
+    sighting.lights_follow_the_rules(Reading { ..answer, heading })
+    sighting.lights_follow_the_rules(answer)
+    sighting.lights_follow_the_rules(Reading { ..answer, vessel: may_be_lit_like(answer.vessel) })
+    sighting.other_lamps_follow_the_rules(answer)
+  }
 }
 
 pub data Candidate { key vessel: Vessel, spans: List<Span>, lamp_set: LampSet = :usual }

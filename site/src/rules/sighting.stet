@@ -120,6 +120,61 @@ pub proof fn lights_follow_the_rules(reading: Reading) {
   }
 }
 
+// The vessel whose usual lights this one may show in place of her own, by Rules 25(c), 23(a)(ii)
+// and 30(a).
+pub spec fn may_be_lit_like(vessel: Vessel) -> Vessel {
+  match vessel {
+    :sailboat => :schooner
+    :schooner => :sailboat
+    :motorboat => :ship
+    :anchored_boat => :anchored_ship
+    :ship | :trawler | :pilot_boat | :anchored_ship => vessel
+  }
+}
+
+pub proof fn other_lamps_follow_the_rules(reading: Reading) {
+  spec lit_otherwise = Reading { ..reading, vessel: may_be_lit_like(reading.vessel) }
+  spec other = reading.pattern(lamp_set: :other)
+  claim other == lit_otherwise.pattern()
+
+  lights_follow_the_rules(lit_otherwise)
+  other_colors_follow_the_rules(reading)
+  only_other_sidelights_are_level(reading)
+  prove if reading.vessel.is_anchored() { other.lean == lit_otherwise.pattern().lean } by {
+    cases reading.vessel
+  }
+}
+
+proof fn other_colors_follow_the_rules(reading: Reading) {
+  spec expected =
+    colors_by_the_rules(Reading { ..reading, vessel: may_be_lit_like(reading.vessel) })
+  claim reading.pattern(lamp_set: :other).colors == expected
+
+  // Each other set's colors follow from the usual ones.
+  lights_follow_the_rules(reading)
+  spec viewer = compass.viewer_bearing(reading.heading)
+  spec usual = reading.vessel.lamps().filter(it => it.arc.covers(viewer)).map(it => it.color)
+  spec other =
+    reading.vessel.lamps(lamp_set: :other).filter(it => it.arc.covers(viewer)).map(it => it.color)
+  prove usual == reading.pattern().colors
+  prove other == reading.pattern(lamp_set: :other).colors
+  prove if reading.vessel == :sailboat { other == [Color.red, :green] + usual }
+  prove if reading.vessel == :schooner { usual == [Color.red, :green] + other }
+  prove if reading.vessel == :motorboat {
+    other == if 70 <= reading.heading <= 290 { [Color.white] + usual } else { usual }
+  }
+
+  prove if reading.vessel == :anchored_boat { other == [:white, :white] }
+  prove other == expected by { cases reading.vessel }
+}
+
+proof fn only_other_sidelights_are_level(reading: Reading) {
+  claim reading.pattern(lamp_set: :other).is_level_at_foot
+      == (not reading.vessel.is_anchored() and reading.heading == 180) by {
+    cases reading.vessel
+  }
+}
+
 // Says the pattern as a lookout would call it out, such as "white over green".
 pub fn Pattern.words(self) -> Text {
   if @colors.size == 1 { return "a lone {@colors[0].name} light" }

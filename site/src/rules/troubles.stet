@@ -36,6 +36,7 @@ pub fn Attempt.is_angle_missed(self) -> Bool {
     == (not @truth.vessel.is_anchored()
       and (@verdict() == :wrong_heading or not is_heading_possible))
 
+  proof sighting.other_lamps_follow_the_rules(@answer)
   if @is_right() or @truth.vessel.is_anchored() { return false }
   if @verdict() == :wrong_heading { return true }
   seen = @truth.pattern()
@@ -65,12 +66,41 @@ pub proof fn angle_is_judged_by_the_sidelights(attempt: Attempt) {
     sighting.lights_follow_the_rules(reading)
   }
 
+  prove every heading: Heading {
+    if Reading { ..attempt.answer, heading }.fits(attempt.truth.pattern()) {
+      attempt.is_right()
+        == (sidelights_seen(attempt.answer.heading) == sidelights_seen(attempt.truth.heading))
+    }
+  } by {
+    only_the_sidelights_matter(attempt, heading)
+  }
+
   sighting.lights_follow_the_rules(attempt.truth)
   sighting.lights_follow_the_rules(attempt.answer)
   sighting.lights_follow_the_rules(Reading {
     vessel: attempt.truth.vessel,
     heading: attempt.answer.heading,
   })
+}
+
+// If her type fits on some heading, it fits on just those that show the sidelights that she saw.
+proof fn only_the_sidelights_matter(attempt: Attempt, heading: Heading) {
+  require not attempt.truth.vessel.is_anchored() and not attempt.answer.vessel.is_anchored()
+
+  spec turned = Reading { ..attempt.answer, heading }
+  claim if turned.fits(attempt.truth.pattern()) {
+    attempt.is_right()
+      == (sidelights_seen(attempt.answer.heading) == sidelights_seen(attempt.truth.heading))
+  }
+
+  spec vessel = sighting.may_be_lit_like(turned.vessel)
+  sighting.other_lamps_follow_the_rules(turned)
+  sighting.other_lamps_follow_the_rules(attempt.answer)
+  sighting.lights_follow_the_rules(attempt.truth)
+  sighting.lights_follow_the_rules(attempt.answer)
+  sighting.lights_follow_the_rules(turned)
+  sighting.lights_follow_the_rules(Reading { ..attempt.answer, vessel })
+  sighting.lights_follow_the_rules(Reading { vessel, heading })
 }
 
 pub const readings_to_clear = 2

@@ -18,8 +18,18 @@ pub view CompassCard(
   lamp_set: LampSet = :usual,
   children: view() = view() {},
 ) {
-  live model = if vessel is some(named) { shipyard.model_of(named, lamp_set: lamp_set) } else { yachts.bare_hull() }
-  live lamps = if is_lit and vessel is some(named) { named.lamps(lamp_set: lamp_set) } else { List<Lamp>() }
+  live model = if vessel is some(named) {
+    shipyard.model_of(named, lamp_set: lamp_set)
+  } else {
+    yachts.bare_hull()
+  }
+
+  live lamps = if is_lit and vessel is some(named) {
+    named.lamps(lamp_set: lamp_set)
+  } else {
+    List<Lamp>()
+  }
+
   live viewpoint = Camera { heading: F64(heading), tilt: dial.tilt }
 
   <svg viewBox="{dial.left} {dial.top} {dial.width} {dial.height}" aria-hidden="true">

@@ -111,7 +111,11 @@ view TroubleList() {
           </p>
           <div class="pair">
             <Swatch title="You saw" reading={trouble.miss.truth}/>
-            <Swatch title="Your answer would show" reading={trouble.miss.answer} lamp_set={trouble.miss.lamp_set()}/>
+            <Swatch
+              title="Your answer would show"
+              reading={trouble.miss.answer}
+              lamp_set={trouble.miss.lamp_set()}
+            />
           </div>
           <p class="owed">"Read it right {trouble.owed.with_noun("more time", "more times")}"</p>
         </li>

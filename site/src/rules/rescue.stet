@@ -65,3 +65,8 @@ pub fn loss_in(text: Str) -> Loss? {
 
   if kept == Logbook {} { :whole } else { :part }
 }
+
+// A rescue never touches the answers of a logbook that's as the page saved it.
+pub proof fn saved_answers_are_read_back(book: Logbook) {
+  claim sound_part(json.encode(book)).attempts == book.attempts
+}

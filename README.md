@@ -20,25 +20,6 @@ It's written in Stet, whose pages are experimental, and it has been tried only i
 
 Without `--scripts`, nothing checks the colors in which the lamps are painted.
 
-## Open questions for the owner
-
-The first two should be settled before a class uses it.
-
-1. **Is a reading valid if the real Rules allow it, but this fleet doesn't?** "Motorboat" for two
-   masthead lights, "Anchored boat" for two anchor lights and "Sailboat" for red over green are all
-   lawful at sea. Here each counts as a miss, and dawn says that a real vessel may differ. The
-   alternative is to give those vessels optional lamps, and accept them.
-2. **Should a view from astern say which way she's crossing?** A trawler on 060° may be answered as
-   300°, and is "Well read", although her sternlight is plainly off to one side of her upper lamps.
-   The schooner and the pilot boat are the same. The alternative is to judge that side, as it is for
-   an anchored ship, and refuse more answers.
-3. **Should a reload keep the watch?** Her answers stay in the logbook, but the watch's score and its
-   recap are lost, and a reload at night skips the question.
-4. **Should she be told when her logbook can't be read?** One damaged answer sets all of it aside,
-   and the page just says "Nothing logged yet". The copy that's set aside outlasts "Clear the
-   logbook". The alternative is to keep the answers that can be read, and say so.
-5. **Do students share a device?** There's one logbook to a browser, so they'd share their misses.
-
 ## The rules that it keeps
 
 1. A lamp appears only when the viewer is within its arc.
@@ -46,6 +27,10 @@ The first two should be settled before a class uses it.
 3. An ambiguous view never counts against another valid reading.
 4. Later questions cluster around the patterns, lookalikes and angles that were missed.
 5. The night shows nothing of a vessel but her dots, and dawn shows the hull that carries them.
+6. A reading that fits with either set of lamps never counts against her, and dawn lists exactly the
+   readings that are accepted.
+7. With a sidelight in sight, an answer that crosses the wrong way is never accepted.
+8. A damaged answer never costs her a sound one.
 
 Where the brief was silent, these were decided:
 
@@ -54,20 +39,38 @@ Where the brief was silent, these were decided:
   don't know how large or far off she is.
 - **Headings** come in steps of 5°, and you always look north. Both sidelights show only at 180°,
   to which a drag snaps.
-- **Each vessel has one fixed set of lamps,** from Rules 21 to 30 of the international collision
-  regulations. The real Rules allow more: any sailing vessel may show red over green, and a small
-  vessel may show a second masthead or anchor light. Here only the schooner and the ships do, and
-  answers are marked by this fleet. Hulls and sails never hide a lamp.
+- **From astern,** the side on which the sternlight lies isn't judged. At a distance she couldn't
+  tell, and she keeps clear either way.
+- **Each vessel has her usual lamps,** from Rules 21 to 30 of the international collision
+  regulations. Questions, the model at night, "Study the fleet" and the descriptions above the tiles
+  keep to those. Hulls and sails never hide a lamp.
+- **Four vessels have a second set,** and an answer fits if either set makes the pattern. The
+  sailboat may add red over green, and the schooner may leave it off. The motorboat may add a second
+  masthead light, and the anchored boat may show two anchor lights, the higher at her bow. The ship
+  and the anchored ship must show both of theirs. The Rules' other options, such as those for the
+  smallest boats, aren't accepted.
+- **If her type makes the pattern only with its second set,** dawn says so, and her model and "Your
+  answer would show" carry those lamps, even when her heading was wrong. So does the logbook's
+  picture of that answer.
 - **An angle is misjudged** if her answer's heading would show other sidelights than she saw,
   whatever type she named. That isn't asked of a vessel at anchor, or when she takes a lone white
   light for one.
 - **A missed pattern** stays open until it has been read right twice. While any is open, about two
-  questions in three review the five newest: the pattern itself, the lights of the wrong answer, or
-  a vessel at the misjudged angle. The lights that were just revealed are passed over, even after a
-  reload, so straight after a lone miss it's nearer one question in two.
+  questions in three review the five newest: the pattern itself, the wrong answer with its usual
+  lamps, or a vessel at the misjudged angle. The lights that were just revealed are passed over,
+  even after a reload, so straight after a lone miss it's nearer one question in two.
 - **The logbook** keeps the last 500 answers in the browser, and any older miss that's still open.
-  A reload keeps those, and starts a new watch. If the browser can't save, she's told, and her
-  answers last only until a reload, or until another tab saves.
+  Saved answers are marked by today's rules, so one that fits now is no longer a miss. If the
+  browser can't save, she's told, and her answers last only until a reload, or until another tab
+  saves.
+- **There's one logbook to a browser,** so students who share one share their misses.
+- **A reload starts a new watch,** and keeps the logbook.
+- **A damaged logbook** keeps each answer that can be read, in its order, and each older miss that's
+  sound, even if the text was cut short or is no longer JSON. An older miss isn't sound if it owes
+  other than one or two readings, was never a miss, or repeats an earlier one's pattern. If nothing
+  can be read, she starts an empty logbook. A notice says that some or all of it couldn't be read,
+  each time that the page opens, until an answer has been saved. The damaged text is then set aside
+  in the browser, and "Clear the logbook" removes it.
 
 ## What's proved
 
@@ -78,18 +81,26 @@ in app.stet. No claim says what's drawn, so each proof stops at the values that 
   arcs are those of Rule 21. Both sidelights mean that she's coming straight at you, green alone
   that she's pointing to your right, and red alone to your left. On every heading, each vessel's
   colors from the top down are those of a table that was written from the Rules, and only her two
-  sidelights are ever read as side by side. Where the dots go from left to right is only tested.
+  sidelights are ever read as side by side. A second set of lamps makes just the patterns of the
+  vessel that it imitates. Where the dots go from left to right is only tested.
 - **Marking.** A pattern is read from the dots as it's defined above, and an answer is accepted if
-  and only if it makes the same one. So an answer that would draw the same dots is always accepted,
-  any lone white light is as good as another, and one that would show other colors is refused. With
-  a sidelight in sight, an accepted answer has the right type, and never crosses the wrong way. The
-  type is called wrong only if it fits on no heading.
+  and only if it makes the same one, with its usual lamps or one of the four second sets. So an
+  answer that would draw the same dots is always accepted, any lone white light is as good as
+  another, and one that would show other colors with both sets is refused. With a sidelight in
+  sight, an accepted answer is the right type or one that may be lit like it, and never crosses the
+  wrong way. The type is called wrong only if it fits on no heading with either set.
+- **The lamps chosen for her answer** are the second set just when nothing else lets her type make
+  the pattern. With them, her answer shows what she saw if and only if it was accepted. Dawn's list
+  of readings is only tested, though for every pattern and every reading.
 - **Misses.** A miss leaves two right readings owed on its pattern, and each takes one off. No other
   answer changes what's owed, even when it pushes an old one out of a full logbook. An accepted
   answer is never counted as a miss or a misjudged angle, and never opens a pattern to review. If
   the vessel and the answer are both under way, the angle is misjudged just when their sidelights
   differ. That the open misses stay in order is proved for one answer, and only tested for a whole
   logbook.
+- **Reading the logbook.** One that the page saved is read back with all of its answers. Of the
+  older misses that were read, each sound one's pattern stays open, whatever is beside it, and none
+  is made up. Finding the answers and misses in damaged text is only tested.
 - **Reviews.** Each question comes from one throw of some dice. While a miss is open, a throw asks
   a review unless its first die is a multiple of three, and the other dice choose among the five
   newest misses, and among the pattern, the lookalike and the angle. A review is within 20° of that
@@ -105,20 +116,24 @@ in app.stet. No claim says what's drawn, so each proof stops at the values that 
 - **Saving.** Only the three functions in saved.stet write to storage. Whichever handler calls them,
   the one that clears the logbook comes only after a yes in a dialog, and the one that records is
   given only an answer that the watch has just taken. This rests on Stet's experimental model of a
-  page. What those functions write is only tested: that every answer gets saved, and that the
-  switch for letters leaves the logbook alone.
+  page. What those functions write is only tested: that every answer gets saved, that clearing
+  leaves no copy, and that the switch for letters leaves the logbook alone.
 
 ## What's checked as it runs
 
-A saved logbook that can't be read, such as one with an impossible heading, is set aside, and she
-starts an empty one. Misses that were carried over from older answers are dropped if they make no
-sense. An index or a number's range that the compiler couldn't prove is checked when it's used.
+Each saved answer is checked as it's read, so one with an impossible heading is left out. Damage
+that turns an answer into another possible one can't be noticed. An index or a number's range that
+the compiler couldn't prove is checked when it's used.
 
 ## What's only tested
 
-- **In all 576 views:** the words for the pattern, against a table that was written by hand; that no
-  two dots merge; that the models are projected just as the dots are; the ranges of headings that
-  are listed at dawn; and the lesson that follows a wrong heading.
+- **In all 576 views:** with either set of lamps, the words for the pattern, against a table that
+  was written by hand, and that no two dots merge. Also that the models are projected just as the
+  dots are; the readings that are listed at dawn, and which of them need the second set; and the
+  lesson that follows a wrong heading.
+- **Damaged logbooks:** random answers spoiled in eight ways, and one logbook with a wrong character
+  at every place, or cut short at every place. The sound parts are kept, and the loss is noticed.
+  Page tests read the notice.
 - **On the page, for each vessel from four sides:** that the night has her dots in their places, and
   is otherwise the same for all of them. A lone white light is drawn alike whoever carries it.
 - **On the page, for each vessel on eight headings:** that the hull by daylight and the model on the
@@ -133,7 +148,7 @@ sense. An index or a number's range that the compiler couldn't prove is checked 
 - That each vessel's lamps get their letters, at sea, on the model and in a swatch.
 - That fresh questions reach every vessel on every heading.
 - The rest of what's drawn, said, saved or handled: the arcs and bands, the labels and reminders,
-  dragging and touch, the keys, two tabs at once, damaged or full storage, and a phone's width.
+  dragging and touch, the keys, two tabs at once, full storage, and a phone's width.
 
 The tables of lights were written by this page's programmers, and no instructor has checked them.
 The vessels' looks and the dawn's colors were only looked at.
@@ -142,7 +157,7 @@ The vessels' looks and the dawn's colors were only looked at.
 
 | In site/src/ | |
 |-|-|
-| rules/ | Arcs, patterns, marking, and the choice of questions, with no vars or views |
+| rules/ | Arcs, patterns, marking, the choice of questions and the logbook, with no vars or views |
 | models/ | The vessels' 3D models, and the camera that flattens them into SVG polygons |
 | views/ | The screens and their parts, each beside its styles and page tests |
 | drill.stet, saved.stet, screens.stet | The page's state |
@@ -150,4 +165,5 @@ The vessels' looks and the dawn's colors were only looked at.
 It uses Stet's look, tabs, dialog, shortcuts, icons and data table. It leaves extra/gestures, which
 reports pans and pinches, since the turntable needs only the spot under one pointer. It leaves
 tooltips too, since the chosen vessel's description is shown above the tiles, where a finger can
-get at it.
+get at it. The notice about a damaged logbook is the look's alert and not a toast, since one that
+stayed until it was read would cover the button that brings the dawn.

@@ -37,6 +37,8 @@ pub fn Logbook.record(edit self, attempt: Attempt) {
   }
 
   @carried = Troubles.after(@attempts[..excess], carried: @carried).open
+
+  // Every miss that is carried is sound, so none is dropped when the list is taken up again.
   proof filter_all(@carried, it => not it.miss.is_right() and 1 <= it.owed <= 2)
   @attempts.remove_range(0, excess)
 }

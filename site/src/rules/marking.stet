@@ -29,7 +29,7 @@ pub fn mark(seen: Pattern, answer: Reading) -> Verdict {
   if fitting_headings(answer.vessel, seen).is_empty() { :wrong_type } else { :wrong_heading }
 }
 
-// A student who knows those options never loses by it, and no other option is accepted.
+// A student who knows the optional lamps never loses by it, and no other option is accepted.
 pub proof fn just_the_lawful_readings_fit(seen: Pattern, answer: Reading) {
   spec lit_otherwise = Reading { ..answer, vessel: may_be_lit_like(answer.vessel) }
   claim (mark(seen, answer) == :fits)

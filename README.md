@@ -30,7 +30,11 @@ Without `--scripts`, nothing checks the colors in which the lamps are painted.
 6. A reading that fits with either set of lamps never counts against her, and dawn lists exactly the
    readings that are accepted.
 7. With a sidelight in sight, an answer that crosses the wrong way is never accepted.
-8. A damaged answer never costs her a sound one.
+8. A damaged answer never costs her a sound one, and a damaged action or meeting costs only itself.
+9. You're never told to stand on where any reading that fits would have you give way.
+10. Neither a meeting nor its right action depends on which of the fitting vessels or headings is
+    out there.
+11. A wrong action never counts against a valid reading.
 
 Where the brief was silent, these were decided:
 
@@ -71,6 +75,45 @@ Where the brief was silent, these were decided:
   can be read, she starts an empty logbook. A notice says that some or all of it couldn't be read,
   each time that the page opens, until an answer has been saved. The damaged text is then set aside
   in the browser, and "Clear the logbook" removes it.
+
+## Taking the helm
+
+Here "you" are the student, and "she" is the other vessel. The drill remembers a choice of "Lights
+only", "Under power" or "Under sail". With the last two, each sighting is a **meeting**: the pattern,
+your boat, where the lights lie and any wind.
+
+A green sidelight alone lies on your port bow, and a red one on your starboard bow. Both together
+lie dead ahead two times in three, and else dead astern. With no sidelight, she's dead ahead. Under
+sail the wind is on your beam, on the lights' side, or on a random side if they're ahead or astern.
+
+Dawn waits until you've chosen an action. The first line that applies gives the right one:
+
+1. She's astern, overtaking: stand on (Rule 13).
+2. No sidelight shows: give way. You're overtaking (Rule 13), or she's at anchor.
+3. She's trawling: give way (Rule 18).
+4. Power meets sail: power gives way, and sail stands on (Rule 18). A pilot boat counts as power.
+5. Both under power: dead ahead, both turn to starboard (Rule 14). On your starboard bow, give way.
+   On your port bow, stand on (Rule 15).
+6. Both under sail: give way with the wind to port, and stand on with it to starboard (Rule 12).
+
+The action is marked apart from the reading. A wrong one opens its meeting, with two right actions
+owed in that same meeting, and another makes it two again, and the newest. The five newest for the
+chosen boat are reviewed. While any of those or a missed pattern is open, about two questions in
+three are reviews, shared evenly when both kinds are. Open meetings outlast the 500 answers.
+
+Where the ticket was silent, these were decided:
+
+- **You still look north, at the lights,** so it's your own boat that points elsewhere. The plan
+  draws her bow up.
+- **With no sidelight,** dawn gives just the reasons that fit the lights. Two anchor lights aren't
+  overtaking, so there it cites Rule 30, which prescribes them.
+- **Changing boats at night** keeps the wind's side and your half-made answer, with its action. A
+  review of a meeting stops being one if you answer it in another boat, or on "Lights only".
+- **Any right action in an open meeting takes one off,** whether or not it was asked as a review.
+- **"Actions right"** counts those of the last 500 answers. The logbook leaves it out, with the list
+  of meetings, while it has no action and no open meeting.
+- **Readings, actions and open meetings are saved apart,** so damage to one leaves the other two.
+- **Clearing the logbook** keeps the choice of boat.
 
 ## What's proved
 

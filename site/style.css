@@ -60,9 +60,13 @@
   align-items: center;
   justify-content: space-between;
   gap: 12px;
+  min-height: 46px;
   margin: 0 20px 12px;
-  padding-block: 6px;
+  padding-block: 0;
 }
+
+/* The window gives up the room that the notice takes, so that its caption stays on the screen. */
+.page:has(> .notice) { --notice-room: 58px; }
 
 .page > main,
 .page [role="tabpanel"] {
@@ -102,7 +106,7 @@
 .window {
   position: sticky;
   top: 12px;
-  height: calc(100dvh - 76px);
+  height: calc(100dvh - 76px - var(--notice-room, 0px));
   overflow: hidden;
   border: 1px solid var(--line);
   border-radius: 16px;
@@ -224,7 +228,7 @@
 
   .window {
     top: 8px;
-    height: calc(100dvh - 64px);
+    height: calc(100dvh - 64px - var(--notice-room, 0px));
   }
 
   .window-top {

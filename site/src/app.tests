@@ -1,5 +1,5 @@
 import test_tabs { BoundingBox, BrowserTab, css, open_tab, wait }
-import ./helpers { answer, go_on, verdict }
+import ./helpers { answer, go_on, open_with, verdict }
 
 with test_tabs
 
@@ -86,6 +86,19 @@ test "in the smallest windows, a verdict that speaks of optional lamps is in sig
   screen = BoundingBox { x: 0.0, y: 0.0, width: F64(width), height: F64(height) }
   expect is_in_sight(tab, css("#verdict"), screen)
   expect not tab.overflows_horizontally(css("html"))
+}
+
+test "the notice about a damaged logbook leaves the caption on the screen" {
+  set_time_limit(120s)
+  (width, height) = each((1280, 800), (768, 950), (667, 331), (340, 640))
+  tab = open_with("hello")
+  tab.resize(width, height)
+  for screen in ["Drill", "Study the fleet"] {
+    tab.click(screen)
+    (notice, caption) = (tab.bounding_box(css(".notice")), tab.bounding_box(css(".caption")))
+    expect 0.0 <= notice.y and caption.y + caption.height <= F64(height)
+    expect not notice.overlaps(tab.bounding_box(css(".window")))
+  }
 }
 
 test "the drill goes on when the browser can't save" {

@@ -21,11 +21,11 @@ const config = site.Config { base: "./" }
 // only an answer that the watch has just taken.
 claim before saved.clear() { dialog.confirm returned true }
 
-claim before saved.record(attempt) {
-  any Watch.answer returned taken { taken == attempt }
+claim before saved.record(entry) {
+  any Watch.answer returned taken { taken == entry }
 }
 
-claim never uses Storage.set except [saved.clear, saved.record, saved.set_letters]
+claim never uses Storage.set except [saved.clear, saved.record, saved.set_letters, saved.set_mode]
 
 // Answering gives out the vessel, so nothing may try an answer on a copy of the watch to peek.
 claim never uses Watch.answer except [drill.call_dawn]

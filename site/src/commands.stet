@@ -2,12 +2,14 @@
 import widgets/shortcuts
 import ./drill
 import ./rules/fleet { Vessel }
+import ./rules/steering { Action }
 import ./screens
 import ./views/study
 
-pub type Command = choose(Vessel) | help
+pub type Command = choose(Vessel) | steer(Action) | help
 
 pub live all = Vessel.all.map(vessel => choosing(vessel))
+  + [steering_by(:give_way, "g"), steering_by(:stand_on, "s"), steering_by(:both_turn, "b")]
   + [shortcuts.Command { id: Command.help, label: "How it works", keys: "?" }]
 
 var listener = shortcuts.Listener()
@@ -16,9 +18,14 @@ fn choosing(vessel: Vessel) -> shortcuts.Command<Command> {
   shortcuts.Command { id: Command.choose(vessel), label: vessel.label, keys: "{Int(vessel) + 1}" }
 }
 
+fn steering_by(action: Action, keys: shortcuts.Keys) -> shortcuts.Command<Command> {
+  shortcuts.Command { id: Command.steer(action), label: action.label, keys }
+}
+
 pub fn press(event: KeyEvent) {
   match @listener.press(event, @all) {
     some(:choose(vessel)) => choose(vessel)
+    some(:steer(action)) => steer(action)
     some(:help) => screens.show_help(true)
     none => {}
   }
@@ -32,5 +39,11 @@ fn choose(vessel: Vessel) {
     else => return
   }
 
+  Window.focus("turntable")
+}
+
+fn steer(action: Action) {
+  if screens.current != :drill or drill.current.stage != :night or drill.meeting is none { return }
+  drill.steer(action)
   Window.focus("turntable")
 }

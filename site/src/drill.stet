@@ -1,13 +1,18 @@
 // The state of the drill: the watch that's under way, and the answer that she's putting together.
 import ./rules/compass { Heading }
 import ./rules/fleet { Vessel }
+import ./rules/meetings { Chance }
 import ./rules/questions { Dice, Question }
 import ./rules/sighting { Pattern, Reading }
-import ./rules/watch { Watch }
+import ./rules/steering { Action }
+import ./rules/watch { Helm, Watch }
 import ./saved
 
 // A newcomer starts with lights that have something to read in them, and not with a single dot.
-const opening = Question { truth: Reading { vessel: :ship, heading: 130 } }
+const opening = Question {
+  truth: Reading { vessel: :ship, heading: 130 },
+  chance: Chance { is_astern: false, wind: :port },
+}
 
 // This many throws make it all but certain that one of them has new lights.
 const throw_count = 24
@@ -15,14 +20,24 @@ const throw_count = 24
 pub var current = Watch(first_question())
 pub var vessel: Vessel? = none
 pub var heading: Heading = 0
+pub var action: Action? = none
+
+pub live meeting = saved.mode.boat.map(boat => @current.meeting(boat))
 
 pub fn name(chosen: Vessel) { @vessel = chosen }
 pub fn turn(chosen: Heading) { @heading = chosen }
+pub fn steer(chosen: Action) { @action = chosen }
 
 pub fn call_dawn() {
   named = @vessel else return
-  attempt = @current.answer(Reading { vessel: named, heading: @heading }) else return
-  saved.record(attempt)
+  var helm: Helm? = none
+  if saved.mode.boat is some(boat) {
+    chosen = @action else return
+    helm = Helm { boat, action: chosen }
+  }
+
+  entry = @current.answer(Reading { vessel: named, heading: @heading }, helm: helm) else return
+  saved.record(entry)
   settle()
 }
 
@@ -42,6 +57,7 @@ pub fn start_afresh() {
 fn clear_answer() {
   @vessel = none
   @heading = 0
+  @action = none
 }
 
 // Each stage's button appears where the last one was, so a double click would skip a stage.
@@ -63,7 +79,16 @@ fn next_question(last_seen: Pattern?) -> Question {
 }
 
 fn throw_dice() -> Dice {
-  Dice { review: die(), trouble: die(), reason: die(), vessel: die(), face: die(), heading: die() }
+  Dice {
+    review: die(),
+    trouble: die(),
+    reason: die(),
+    vessel: die(),
+    face: die(),
+    heading: die(),
+    place: die(),
+    wind: die(),
+  }
 }
 
 fn die() -> u16 { u16(Random.below(65_536)) }

@@ -150,3 +150,9 @@ pub fn expect_model(tab: BrowserTab, picture: Str, reading: Reading, tilt: F64 =
 pub fn middle_of(box: BoundingBox) -> (F64, F64) {
   (box.x + box.width / 2.0, box.y + box.height / 2.0)
 }
+
+pub fn open_at_the_helm(mode: Str) -> BrowserTab {
+  tab = open_tab("/")
+  tab.click(mode)
+  tab
+}

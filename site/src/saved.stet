@@ -1,8 +1,9 @@
 // What's kept in the browser from one visit to the next.
 import storage
 import ./rules/logbook { Logbook }
+import ./rules/meetings { Mode }
 import ./rules/rescue { Loss }
-import ./rules/troubles { Attempt }
+import ./rules/watch { Entry }
 
 const book_key = "boat-lights.logbook"
 
@@ -14,6 +15,9 @@ live book = storage.slot(
 )
 
 live letters = storage.slot("boat-lights.letters", false)
+live chosen_mode = storage.slot("boat-lights.mode", Mode.lights_only)
+
+pub live mode = @chosen_mode.value
 
 // Whether each lamp has its color's initial beside it, for someone who can't tell red from green.
 pub live has_letters = @letters.value
@@ -28,8 +32,8 @@ fn loss_in_storage() -> Loss? { rescue.loss_in(try Storage.get(:local, book_key)
 fn look_for_loss() { @loss = loss_in_storage() }
 pub fn dismiss_loss() { @loss = none }
 
-pub fn record(attempt: Attempt) {
-  @book.change(it => it.record(attempt))
+pub fn record(entry: Entry) {
+  @book.change(it => it.record(entry.attempt))
   dismiss_loss()
 }
 
@@ -46,3 +50,4 @@ pub fn clear() {
 }
 
 pub fn set_letters(is_on: Bool) { @letters.set(is_on) }
+pub fn set_mode(chosen: Mode) { @chosen_mode.set(chosen) }

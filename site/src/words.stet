@@ -2,6 +2,7 @@
 import ./rules/compass { Heading }
 import ./rules/fleet { LampSet, Vessel }
 import ./rules/marking { Span }
+import ./rules/meetings { Meeting, Place }
 import ./rules/questions { Reason }
 import ./rules/rescue { Loss }
 import ./rules/sighting { Reading }
@@ -113,4 +114,16 @@ table angle_reminder(heading: Int) -> Str {
 pub table what_was_lost(loss: Loss) -> Str {
   :part  => "Some of your logbook couldn't be read. The rest has been kept."
   :whole => "Your logbook couldn't be read, so you're starting an empty one."
+}
+
+pub table lying(place: Place) -> Str {
+  :port_bow      => "on your port bow"
+  :starboard_bow => "on your starboard bow"
+  :ahead         => "dead ahead"
+  :astern        => "dead astern"
+}
+
+pub fn situation(meeting: Meeting) -> Text {
+  wind = meeting.wind.map(side => ", and the wind is on your {side.name} beam") else ""
+  "You're under {meeting.boat.name}. The lights are {lying(meeting.place)}{wind}."
 }

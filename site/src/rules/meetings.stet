@@ -1,8 +1,18 @@
 // A sighting as it's met from your own boat. Here "you" are the student, and "she" is the vessel.
+import json { Json }
 import ./sighting { Pattern, Reading }
 
 pub type Boat = power | sail
 pub type Side = port | starboard
+
+// What the drill asks. With no boat of your own, there's no meeting.
+pub table Mode | label: Str    | boat: Boat? {
+  lights_only  | "Lights only" | none
+  under_power  | "Under power" | some(:power)
+  under_sail   | "Under sail"  | some(:sail)
+}
+
+pub Mode is Json
 
 // Where the lights lie from your boat.
 pub type Place = port_bow | starboard_bow | ahead | astern
@@ -19,8 +29,8 @@ pub fn meeting_of(lights: Pattern, boat: Boat, chance: Chance) -> Meeting {
   claim result.lights == lights and result.boat == boat
   claim (result.wind is none) == (boat == :power)
   claim if result.wind is some(wind) {
-    (wind == :port) == (result.place == :port_bow
-      or (result.place != :starboard_bow and chance.wind == :port))
+    (wind == :port)
+      == (result.place == :port_bow or (result.place != :starboard_bow and chance.wind == :port))
   }
 
   place = place_of(lights, chance)
@@ -35,7 +45,10 @@ pub fn meeting_of(lights: Pattern, boat: Boat, chance: Chance) -> Meeting {
 
 // A red or green lamp is a sidelight only if it's the lowest. Any other is on a mast.
 fn place_of(lights: Pattern, chance: Chance) -> Place {
-  if lights.is_level_at_foot { return if chance.is_astern { :astern } else { :ahead } }
+  if lights.is_level_at_foot {
+    return if chance.is_astern { :astern } else { :ahead }
+  }
+
   match lights.colors.last() {
     some(:green) => :port_bow
     some(:red) => :starboard_bow

@@ -1,16 +1,26 @@
 // Chooses the next question. The random numbers are passed in, so the choice can be proved.
 import ./compass { Heading }
 import ./fleet { Vessel }
+import ./meetings { Chance }
 import ./sighting { Pattern, Reading }
 import ./troubles { Attempt, Troubles }
 
 // Why a question was asked. It's the same pattern as one that she missed, the lookalike that she
 // took it for, or any vessel at the angle that she misjudged.
 pub type Reason = fresh | missed_pattern | lookalike | missed_angle
-pub data Question { truth: Reading, reason: Reason = :fresh }
+pub data Question { truth: Reading, chance: Chance, reason: Reason = :fresh }
 
 // A random number for each choice that's made.
-pub data Dice { review: u16, trouble: u16, reason: u16, vessel: u16, face: u16, heading: u16 }
+pub data Dice {
+  review: u16,
+  trouble: u16,
+  reason: u16,
+  vessel: u16,
+  face: u16,
+  heading: u16,
+  place: u16,
+  wind: u16,
+}
 
 // Only the newest few troubles are reviewed, so that each comes round soon enough to be remembered.
 const troubles_in_play = 5
@@ -42,13 +52,17 @@ fn ask(troubles: Troubles, dice: Dice) -> Question {
   claim is_called_for(result, troubles, dice)
 
   count = troubles.open.size
-  if count == 0 or dice.review % 3 == 0 { return Question { truth: fresh_reading(dice) } }
+  if count == 0 or dice.review % 3 == 0 {
+    return Question { truth: fresh_reading(dice), chance: chance_thrown(dice) }
+  }
+
   review(troubles.open[count - 1 - dice.trouble % min(count, troubles_in_play)].miss, dice)
 }
 
 // Two throws in three go back to a mistake, so long as there is one, and the five newest mistakes
 // have an equal share of those.
 spec fn is_called_for(question: Question, troubles: Troubles, dice: Dice) -> Bool {
+  if question.chance != chance_thrown(dice) { return false }
   count = troubles.open.size
   if count == 0 or dice.review % 3 == 0 { return question.reason == :fresh }
   miss = troubles.open[count - 1 - dice.trouble % min(count, 5)].miss
@@ -105,13 +119,26 @@ fn review(miss: Attempt, dice: Dice) -> Question {
   claim result.reason == reason_thrown(miss, dice)
   claim is_review_of(result, miss)
 
+  chance = chance_thrown(dice)
   match dice.reason % 4 {
-    0 | 1 => Question { truth: nudged(miss.truth, dice), reason: :missed_pattern }
+    0 | 1 => Question { truth: nudged(miss.truth, dice), chance, reason: :missed_pattern }
     2 if miss.is_angle_missed() => {
       vessel = under_way[dice.vessel % under_way.size]
-      Question { truth: nudged(Reading { ..miss.truth, vessel }, dice), reason: :missed_angle }
+      Question {
+        truth: nudged(Reading { ..miss.truth, vessel }, dice),
+        chance,
+        reason: :missed_angle,
+      }
     }
-    else => Question { truth: nudged(miss.answer, dice), reason: :lookalike }
+    else => Question { truth: nudged(miss.answer, dice), chance, reason: :lookalike }
+  }
+}
+
+// This has dice of its own, so that it says nothing of the vessel.
+fn chance_thrown(dice: Dice) -> Chance {
+  Chance {
+    is_astern: dice.place % 3 == 0,
+    wind: if dice.wind % 2 == 0 { :port } else { :starboard },
   }
 }
 

@@ -2,7 +2,7 @@ import random
 import ./helpers { attempt, every_reading }
 
 fn throw(edit rng: random.Rng) -> Dice {
-  numbers = List.filled_by(6, _ => u16(rng.below(65_536)))
+  numbers = List.filled_by(8, _ => u16(rng.below(65_536)))
   Dice {
     review: numbers[0],
     trouble: numbers[1],
@@ -10,6 +10,8 @@ fn throw(edit rng: random.Rng) -> Dice {
     vessel: numbers[3],
     face: numbers[4],
     heading: numbers[5],
+    place: numbers[6],
+    wind: numbers[7],
   }
 }
 
@@ -55,10 +57,23 @@ test "the lights that were just revealed aren't asked again at once" {
 }
 
 test "there's still a question when every throw repeats those lights" {
-  dice = Dice { review: 1, trouble: 0, reason: 0, vessel: 0, face: 0, heading: 4 }
+  dice = Dice {
+    review: 1,
+    trouble: 0,
+    reason: 0,
+    vessel: 0,
+    face: 0,
+    heading: 4,
+    place: 0,
+    wind: 0,
+  }
+
   miss = attempt(:trawler, 120, :pilot_boat, 120)
-  expect next(Troubles.after([miss]), miss.truth.pattern(), [dice, dice])
-    == Question { truth: miss.truth, reason: :missed_pattern }
+  expect next(Troubles.after([miss]), miss.truth.pattern(), [dice, dice]) == Question {
+    truth: miss.truth,
+    chance: Chance { is_astern: true, wind: :port },
+    reason: :missed_pattern,
+  }
 }
 
 // The throws that would repeat the miss are passed over, so its lookalike has a larger share.
@@ -76,4 +91,14 @@ test "a review turns the vessel by up to 20° either way, so that it isn't the s
 
 test "one fresh question in six is head-on" {
   expect 850 < questions_after([], 6000).count(it => it.truth.heading == 180) < 1150
+}
+
+test "for any vessel, both sidelights lie astern one time in three, and the wind is on either side" {
+  asked = questions_after([], 12_000)
+  for vessel in Vessel.all {
+    chances = asked.filter(it => it.truth.vessel == vessel).map(it => it.chance)
+    expect 29 <= chances.count(it => it.is_astern) * 100 / chances.size <= 37
+    expect 46 <= chances.count(it => it.wind == :port) * 100 / chances.size <= 54
+    expect 13 <= chances.count(it => it.is_astern and it.wind == :port) * 100 / chances.size <= 20
+  }
 }

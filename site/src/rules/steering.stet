@@ -60,6 +60,26 @@ pub fn ruling(meeting: Meeting) -> Ruling {
   first_that_applies(meeting.place, showing(meeting.lights), meeting.boat, meeting.wind)
 }
 
+// A meeting, and what you did in it.
+pub data Decision { truth: Reading, boat: Boat, chance: Chance, action: Action }
+
+pub fn Decision.meeting(self) -> Meeting { meeting_of(@truth.pattern(), @boat, @chance) }
+pub fn Decision.ruling(self) -> Ruling { ruling(@meeting()) }
+
+pub fn Decision.is_right(self) -> Bool { @action == @ruling().action }
+
+pub proof fn just_the_right_action_is_accepted(decision: Decision) {
+  claim decision.is_right()
+    == (decision.action == action_by_the_six_lines(decision.truth, decision.meeting()))
+
+  every_fitting_reading_agrees(
+    decision.truth.pattern(),
+    decision.truth,
+    decision.boat,
+    decision.chance,
+  )
+}
+
 // The six lines, for someone who knows her type and heading, and doesn't look at her lights.
 spec fn action_by_the_six_lines(her: Reading, meeting: Meeting) -> Action {
   if meeting.place == :astern { return :stand_on }

@@ -8,6 +8,7 @@ import ../rules/troubles { Attempt }
 import ../rules/watch
 import ../words
 import ./compass_card { CompassCard }
+import ./helm { ModeChoice }
 import ./lights { Swatch }
 import ./study
 
@@ -52,6 +53,7 @@ pub view Debrief(attempt: Attempt) {
       </ul>
     </div>
     <p class="reminder">{words.lesson(attempt)}</p>
+    <div><h3>"For the next sighting"</h3><ModeChoice/></div>
     <div class="onward">
       <button on.click={study.look_over(attempt.truth)}>"Look her over"</button>
       <button class="primary" autofocus aria-describedby="verdict" on.click={drill.move_on()}>

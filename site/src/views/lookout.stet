@@ -4,6 +4,7 @@ import ../drill
 import ../rules/watch
 import ../words
 import ./debrief { Debrief }
+import ./helm { ActionPicker, ModeChoice }
 import ./picker { VesselPicker }
 import ./recap { Recap }
 import ./sea { Sea }
@@ -33,6 +34,8 @@ view Porthole() {
     <p class="caption">
       if @truth is some(truth) {
         "{truth.vessel.label}, {words.pointing(truth.heading)}"
+      } else if drill.meeting is some(meeting) {
+        "Lights to the north, {words.lying(meeting.place)}."
       } else {
         "Lights to the north. What is she?"
       }
@@ -56,7 +59,10 @@ view Bells() {
 }
 
 view AnswerForm() {
+  live needs_action = drill.meeting is not none and drill.action is none
+
   <form class="console" on.submit={drill.call_dawn()}>
+    <ModeChoice/>
     <VesselPicker legend="Name her type" chosen={drill.vessel} on.choose={drill.name(value)}/>
     <div>
       <h2 class="prompt">"Turn the model to her heading"</h2>
@@ -69,10 +75,15 @@ view AnswerForm() {
         on.enter={drill.call_dawn()}
       />
     </div>
+    if drill.meeting is some(meeting) {
+      <ActionPicker meeting={meeting} chosen={drill.action} on.choose={drill.steer(value)}/>
+    }
     <div class="onward">
-      <button class="primary" disabled={drill.vessel is none}>
+      <button class="primary" disabled={drill.vessel is none or @needs_action}>
         if drill.vessel is none {
           "Name a type first"
+        } else if @needs_action {
+          "Choose an action first"
         } else {
           <Icon name={icons.sunrise}/>
           "Bring the dawn"

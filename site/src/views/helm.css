@@ -1,0 +1,55 @@
+.segmented {
+  display: flex;
+  width: 100%;
+}
+
+.segmented button {
+  flex: 1;
+  padding-inline: 4px;
+}
+
+.encounter {
+  display: grid;
+  align-items: center;
+  gap: 8px 12px;
+}
+
+#your-action { margin-bottom: 2px; }
+
+#situation { font-size: 0.85rem; }
+
+.choices {
+  display: flex;
+  grid-column: 1 / -1;
+  gap: 6px;
+}
+
+label {
+  display: flex;
+  flex: auto;
+  align-items: center;
+  gap: 6px;
+  min-height: 44px;
+  padding: 2px 8px;
+  border: 1px solid var(--line);
+  border-radius: 10px;
+  background: var(--tile);
+  font-size: 0.8rem;
+  line-height: 1.2;
+  cursor: pointer;
+}
+
+/* On a narrow screen, only the long label wraps. */
+label:not(:last-child) { white-space: nowrap; }
+
+label:hover { background: var(--tile-hover); }
+
+label:has(:checked) {
+  border-color: var(--brass);
+  color: var(--brass);
+}
+
+input {
+  flex: none;
+  margin: 0;
+}

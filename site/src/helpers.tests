@@ -2,6 +2,7 @@ import json
 import test_tabs { BoundingBox, BrowserTab, css, open_blank_tab, open_tab, wait }
 import ./models/camera { Camera }
 import ./models/shipyard
+import ./rules/compass { Heading }
 import ./rules/fleet { Vessel }
 import ./rules/logbook { Logbook }
 import ./rules/sighting { Reading }
@@ -155,4 +156,21 @@ pub fn open_at_the_helm(mode: Str) -> BrowserTab {
   tab = open_tab("/")
   tab.click(mode)
   tab
+}
+
+pub fn situation(tab: BrowserTab) -> Text { tab.texts(css("#situation")).join("") }
+
+// Starts a watch with an empty logbook, on this vessel's lights, in a meeting that has these words.
+pub fn open_meeting(mode: Str, vessel: Vessel, heading: Heading, saying: Str = "") -> BrowserTab {
+  tab = open_at_the_helm(mode)
+  truth = Reading { vessel, heading }
+  for _ in 0..200 {
+    reload_after_missing(tab, truth)
+    if lights_in_the_dark(tab) == truth.pattern().words() and situation(tab).contains(saying) {
+      tab.store(:local, storage_key, json.encode(Logbook {}))
+      return tab
+    }
+  }
+
+  panic("that meeting never came up")
 }

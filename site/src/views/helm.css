@@ -10,6 +10,7 @@
 
 .encounter {
   display: grid;
+  grid-template-columns: auto minmax(0, 1fr);
   align-items: center;
   gap: 8px 12px;
 }

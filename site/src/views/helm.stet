@@ -3,6 +3,7 @@ import ../rules/meetings { Meeting, Mode }
 import ../rules/steering { Action }
 import ../saved
 import ../words
+import ./plan { Plan }
 
 pub view ModeChoice() {
   <div class="segmented" role="group" aria-label="Your boat">
@@ -16,6 +17,7 @@ pub view ModeChoice() {
 
 pub view ActionPicker(meeting: Meeting, chosen: Action?, on.choose: Action) {
   <div class="encounter">
+    <Plan meeting={meeting}/>
     <div>
       <h2 id="your-action" class="prompt">"Choose your action"</h2>
       <p id="situation">{words.situation(meeting)}" There's risk of collision."</p>

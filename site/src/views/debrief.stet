@@ -4,15 +4,16 @@ import ../dial
 import ../drill
 import ../rules/compass
 import ../rules/marking
+import ../rules/steering { Decision }
 import ../rules/troubles { Attempt }
 import ../rules/watch
 import ../words
 import ./compass_card { CompassCard }
-import ./helm { ModeChoice }
+import ./helm { ActionMark, ModeChoice }
 import ./lights { Swatch }
 import ./study
 
-pub view Debrief(attempt: Attempt) {
+pub view Debrief(attempt: Attempt, decision: Decision?) {
   <div class="console debrief">
     <div id="verdict">
       <h2 class={if attempt.is_right() { "right" } else { "wrong" }}>
@@ -24,6 +25,7 @@ pub view Debrief(attempt: Attempt) {
         <p class="why muted">{why}</p>
       }
     </div>
+    if decision is some(made) { <ActionMark decision={made}/> }
     if not attempt.is_right() {
       <div class="pair">
         <Swatch title="You saw" reading={attempt.truth}/>
@@ -56,7 +58,7 @@ pub view Debrief(attempt: Attempt) {
     <div><h3>"For the next sighting"</h3><ModeChoice/></div>
     <div class="onward">
       <button on.click={study.look_over(attempt.truth)}>"Look her over"</button>
-      <button class="primary" autofocus aria-describedby="verdict" on.click={drill.move_on()}>
+      <button class="primary" autofocus aria-describedby={if decision is none { "verdict" } else { "verdict action-mark" }} on.click={drill.move_on()}>
         if drill.current.bell() < watch.length { "Next sighting" } else { "End the watch" }
         <Icon name={icons.moon}/>
       </button>

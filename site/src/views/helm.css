@@ -17,7 +17,16 @@
 
 #your-action { margin-bottom: 2px; }
 
-#situation { font-size: 0.85rem; }
+#action-mark {
+  padding-block: 10px;
+  border-block: 1px solid var(--line);
+}
+
+#action-mark h2 { font: 600 1.4rem/1.3 var(--font-heading); }
+
+.situation { font-size: 0.85rem; }
+
+.ruling { grid-column: 1 / -1; }
 
 .choices {
   display: flex;

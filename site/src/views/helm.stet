@@ -1,6 +1,6 @@
-// The controls for the student's own boat.
+// The student's own boat: which it is, what she does with it, and how that was marked.
 import ../rules/meetings { Meeting, Mode }
-import ../rules/steering { Action }
+import ../rules/steering { Action, Decision }
 import ../saved
 import ../words
 import ./plan { Plan }
@@ -20,7 +20,9 @@ pub view ActionPicker(meeting: Meeting, chosen: Action?, on.choose: Action) {
     <Plan meeting={meeting}/>
     <div>
       <h2 id="your-action" class="prompt">"Choose your action"</h2>
-      <p id="situation">{words.situation(meeting)}" There's risk of collision."</p>
+      <p id="situation" class="situation">
+        {words.situation(meeting)}" There's risk of collision."
+      </p>
     </div>
     <div
       class="choices"
@@ -39,6 +41,23 @@ pub view ActionPicker(meeting: Meeting, chosen: Action?, on.choose: Action) {
           {action.label}
         </label>
       }
+    </div>
+  </div>
+}
+
+pub view ActionMark(decision: Decision) {
+  <div id="action-mark" class="encounter">
+    <Plan meeting={decision.meeting()}/>
+    <div>
+      if decision.is_right() {
+        <h2 class="right">"Right action"</h2>
+      } else {
+        <h2 class="wrong">"Wrong action"</h2>
+      }
+      <p class="situation muted">{words.situation(decision.meeting())}</p>
+    </div>
+    <div class="ruling">
+      <p><b>{words.action_taken(decision)}</b>" {words.grounds(decision.ruling())}"</p>
     </div>
   </div>
 }

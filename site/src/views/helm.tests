@@ -1,5 +1,6 @@
 import test_tabs { BrowserTab, css, open_tab }
-import ../helpers { answer, go_on, model, open_at_the_helm, verdict }
+import ../helpers { answer, go_on, model, open_at_the_helm, open_meeting, verdict }
+import ../rules/fleet { Vessel }
 
 with test_tabs
 
@@ -52,4 +53,86 @@ test "those keys do nothing on lights only, or on another screen" {
   tab.press("s")
   tab.click("Drill")
   expect chosen(tab) == []
+}
+
+fn mark(tab: BrowserTab) -> List<Text> { tab.texts(css("#action-mark :is(h2, p)")) }
+
+test "dawn marks the action, and gives the right one with its Rule and reason" {
+  set_time_limit(240s)
+  (mode, vessel, heading, saying, right, reason) = each(
+    (
+      "Under power",
+      Vessel.motorboat,
+      120,
+      "port bow",
+      "Stand on",
+      "port side, so she keeps clear (Rule 15).",
+    ),
+    (
+      "Under power",
+      Vessel.motorboat,
+      240,
+      "starboard bow",
+      "Give way",
+      "you keep clear (Rule 15).",
+    ),
+    ("Under power", Vessel.sailboat, 120, "port bow", "Give way", "gives way to sail (Rule 18)."),
+    ("Under power", Vessel.ship, 180, "ahead", "Both turn to starboard", "starboard (Rule 14)."),
+    ("Under power", Vessel.trawler, 180, "astern", "Stand on", "her to keep clear (Rule 13)."),
+    ("Under power", Vessel.trawler, 20, "ahead", "Give way", "and must keep clear (Rule 13)."),
+    ("Under power", Vessel.anchored_ship, 90, "ahead", "Give way", "at anchor (Rule 30)."),
+    ("Under sail", Vessel.ship, 240, "starboard beam", "Stand on", "gives way to sail (Rule 18)."),
+    ("Under sail", Vessel.trawler, 240, "starboard beam", "Give way", "her way (Rule 18)."),
+    ("Under sail", Vessel.motorboat, 20, "ahead", "Give way", "(Rule 13), or she's at anchor."),
+    (
+      "Under sail",
+      Vessel.sailboat,
+      90,
+      "port beam",
+      "Give way",
+      "can't tell her tack from her lights, so you keep clear (Rule 12).",
+    ),
+    ("Under sail", Vessel.sailboat, 270, "starboard beam", "Stand on", "she keeps clear (Rule 12)"),
+    (
+      "Under sail",
+      Vessel.sailboat,
+      180,
+      "ahead, and the wind is on your port",
+      "Give way",
+      "she has it to starboard, so you keep clear (Rule 12).",
+    ),
+  )
+  tab = open_meeting(mode, vessel, heading, saying: saying)
+  tab.click("Give way")
+  answer(tab, vessel.label, heading)
+  [headline, met, ruling] = mark(tab) else panic("no mark")
+  expect met.contains(saying) and ruling.contains(reason)
+  if right == "Give way" {
+    expect headline == "Right action"
+      and ruling.starts_with("You chose “Give way”, which is right.")
+  } else {
+    expect headline == "Wrong action"
+    expect ruling.starts_with("You chose “Give way”. The right action is “{right}”.")
+  }
+
+  expect tab.count(css("#verdict .right, .bells .right")) == 2
+}
+
+test "changing boats at dawn changes no mark" {
+  tab = open_at_the_helm(each("Lights only", "Under power", "Under sail"))
+  tab.press("g")
+  answer(tab, "Ship", 130)
+  marked = mark(tab)
+  expect marked.is_empty() == (mode_shown(tab) == ["Lights only"])
+  for mode in Mode.all {
+    tab.click(mode.label)
+    expect mark(tab) == marked and verdict(tab) == "Well read"
+  }
+}
+
+test "an action isn't marked if she goes back to lights only before dawn" {
+  tab = open_at_the_helm("Under power")
+  for control in ["Give way", "Lights only"] { tab.click(control) }
+  answer(tab, "Ship", 130)
+  expect mark(tab) == [] and verdict(tab) == "Well read"
 }

@@ -17,7 +17,7 @@ pub view Lookout() {
     <div class="bridge">
       <Porthole/>
       if drill.current.stage is :dawn(attempt) {
-        <Debrief attempt={attempt}/>
+        <Debrief attempt={attempt} decision={drill.current.decisions[drill.current.bell() - 1]}/>
       } else {
         <AnswerForm/>
       }

@@ -4,8 +4,10 @@ import ./models/camera { Camera }
 import ./models/shipyard
 import ./rules/compass { Heading }
 import ./rules/fleet { Vessel }
+import ./rules/helpers as rule_helpers { textbook_action }
 import ./rules/logbook { Logbook }
 import ./rules/sighting { Reading }
+import ./rules/steering { Action }
 import ./rules/troubles { Attempt }
 
 pub const model = css("#turntable")
@@ -174,3 +176,7 @@ pub fn open_meeting(mode: Str, vessel: Vessel, heading: Heading, saying: Str = "
 
   panic("that meeting never came up")
 }
+
+pub fn right_action(tab: BrowserTab) -> Action { textbook_action(lights_in_the_dark(tab), situation(tab)) }
+
+pub fn wrong_action(tab: BrowserTab) -> Action { if right_action(tab) == :give_way { :stand_on } else { :give_way } }

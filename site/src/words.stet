@@ -7,6 +7,7 @@ import ./rules/questions { Reason }
 import ./rules/rescue { Loss }
 import ./rules/sighting { Reading }
 import ./rules/steering { Decision, Ruling }
+import ./rules/tallies { Tally }
 import ./rules/troubles { Attempt }
 
 pub fn degrees(heading: Heading) -> Text { "{heading.zero_pad(3)}°" }
@@ -150,3 +151,5 @@ pub table grounds(ruling: Ruling) -> Str {
   :wind_to_port => "You're both under sail. You have the wind to port and she has it to starboard, so you keep clear (Rule 12)."
   :wind_to_starboard => "You're both under sail, and you have the wind to starboard. She has it to port or is to windward of you, so she keeps clear (Rule 12)."
 }
+
+pub fn score(tally: Tally) -> Text { "{tally.seen - tally.missed} of {tally.seen}" }

@@ -2,6 +2,7 @@ import json
 import ./compass { Heading }
 import ./fleet { Vessel }
 import ./sighting { Reading }
+import ./steering { Action }
 import ./troubles { Attempt, Trouble }
 
 pub fn every_reading() -> List<Reading> {
@@ -114,4 +115,18 @@ pub fn saved_with_damage(answers: [(Attempt, Damage?)]) -> Text {
   })
 
   `{"attempts":[` + texts.join(",") + `],"carried":[]}`
+}
+
+// A slow model of the six lines, which goes by the words for the lights and for the meeting.
+pub fn textbook_action(lights: Str, told: Str) -> Action {
+  if told.contains("astern") { return :stand_on }
+  if lights.ends_with("white") or lights == "a lone white light" or lights.contains(",") { return :give_way }
+  if lights.starts_with("green over white") { return :give_way }
+  match (told.contains("under power"), lights.starts_with("white")) {
+    (true, false) => :give_way
+    (false, true) => :stand_on
+    (true, true) if told.contains("ahead") => :both_turn
+    (true, true) => if told.contains("starboard bow") { :give_way } else { :stand_on }
+    (false, false) => if told.contains("port beam") { :give_way } else { :stand_on }
+  }
 }

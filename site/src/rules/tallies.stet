@@ -1,6 +1,7 @@
 // Adds up which types and which angles the student confuses.
 import ./compass { Heading }
 import ./fleet { Vessel }
+import ./steering { Decision }
 import ./troubles { Attempt }
 
 // The side of a vessel that's turned to the viewer, in eighths of a circle clockwise from the bow.
@@ -30,6 +31,13 @@ pub fn overall(attempts: [Attempt]) -> Tally {
   claim result.seen - result.missed == attempts.count(it => it.verdict() == :fits)
 
   Tally { seen: attempts.size, missed: attempts.count(it => not it.is_right()) }
+}
+
+pub fn of_actions(decisions: [Decision]) -> Tally {
+  claim result.seen == decisions.size
+  claim result.seen - result.missed == decisions.count(it => it.is_right())
+
+  Tally { seen: decisions.size, missed: decisions.count(it => not it.is_right()) }
 }
 
 // This is rounded down, so that 100 means that she has missed nothing.

@@ -12,7 +12,7 @@ import ./turntable { Turntable }
 
 pub view Lookout() {
   if drill.current.stage == :over {
-    <Recap attempts={drill.current.attempts}/>
+    <Recap attempts={drill.current.attempts} decisions={drill.current.decisions}/>
   } else {
     <div class="bridge">
       <Porthole/>

@@ -2,6 +2,13 @@
 
 #score h2 { font-size: clamp(1.4rem, 4vw, 2.2rem); }
 
+.action-score { font: 600 clamp(1.15rem, 3vw, 1.5rem)/1.4 var(--font-heading); }
+
+.next-watch {
+  width: min(100%, 360px);
+  margin-inline: auto;
+}
+
 ol {
   display: grid;
   grid-template-columns: repeat(4, minmax(0, 1fr));

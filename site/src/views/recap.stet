@@ -1,22 +1,34 @@
 // The end of a watch, with each of its sightings by daylight.
 import ../drill
+import ../rules/steering { Decision }
+import ../rules/tallies
 import ../rules/troubles { Attempt }
 import ../words
+import ./helm { ModeChoice }
 import ./sea { Sea }
 
-pub view Recap(attempts: List<Attempt>) {
+pub view Recap(attempts: List<Attempt>, decisions: List<Decision?>) {
   live misses = attempts.count(attempt => not attempt.is_right())
+  live actions = tallies.of_actions(decisions.filter_map(it => it))
 
   <div class="report">
     <div id="score">
       <h2>"Eight bells: {attempts.size - @misses} of {attempts.size} read right"</h2>
-      <p class="muted">
-        if @misses == 0 {
-          "A clean watch. Nothing got past you."
-        } else {
+      if @actions.seen > 0 {
+        <p class="action-score">"{words.score(@actions)} actions right"</p>
+      }
+      if @misses > 0 {
+        <p class="muted">
           "A pattern that you missed keeps coming back until you've read it right twice."
-        }
-      </p>
+        </p>
+      }
+      if @actions.missed > 0 {
+        <p class="muted">
+          "A meeting that you got wrong keeps coming back until you've got it right twice."
+        </p>
+      } else if @misses == 0 {
+        <p class="muted">"A clean watch. Nothing got past you."</p>
+      }
     </div>
     <ol>
       for i, attempt in attempts key i {
@@ -30,9 +42,14 @@ pub view Recap(attempts: List<Attempt>) {
           } else {
             <p class="wrong">"You said {words.vessel_on_heading(attempt.answer)}"</p>
           }
+          if decisions[i] is some(decision) and not decision.is_right() {
+            <p class="wrong-action muted">{words.situation(decision.meeting())}</p>
+            <p class="wrong-action wrong">{words.action_taken(decision)}</p>
+          }
         </li>
       }
     </ol>
+    <div class="next-watch"><h3>"For the next watch"</h3><ModeChoice/></div>
     <div class="onward">
       <button class="primary" autofocus aria-describedby="score" on.click={drill.move_on()}>
         "Stand another watch"

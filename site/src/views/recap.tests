@@ -1,5 +1,5 @@
 import test_tabs { css, open_tab }
-import ../helpers { answer, answer_rightly, go_on }
+import ../helpers { answer, answer_rightly, go_on, right_action, situation, wrong_action }
 
 with test_tabs
 
@@ -22,4 +22,34 @@ test "a watch of eight ends with its score, and the next starts from nothing" {
   expect tab.texts(css(".report .wrong")) == ["You said a pilot boat on 045°"]
   go_on(tab)
   expect tab.is_visible("Sighting 1 of 8") and tab.count(css(".bells :is(.right, .wrong)")) == 0
+}
+
+test "a watch counts its actions out of those that were asked, and shows the wrong one" {
+  tab = open_tab("/")
+  var expected = List<Text>()
+  for bell in 1..=8 {
+    if bell == 4 { tab.click("Under power") }
+    if bell == 6 {
+      (right, wrong) = (right_action(tab).label, wrong_action(tab).label)
+      expected = [
+        situation(tab).replace(" There's risk of collision.", ""),
+        "You chose “{wrong}”. The right action is “{right}”.",
+      ]
+      tab.click(wrong)
+    } else if bell >= 4 {
+      tab.click(right_action(tab).label)
+    }
+
+    answer_rightly(tab)
+    expect tab.count(css(".bells .right")) == bell
+    go_on(tab)
+  }
+
+  expect tab.texts(css("#score > *")) == [
+    "Eight bells: 8 of 8 read right",
+    "4 of 5 actions right",
+    "A meeting that you got wrong keeps coming back until you've got it right twice.",
+  ]
+  expect tab.texts(css("li:nth-child(6) .wrong-action")) == expected
+  expect tab.count(css(".wrong-action")) == 2
 }

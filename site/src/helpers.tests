@@ -177,6 +177,10 @@ pub fn open_meeting(mode: Str, vessel: Vessel, heading: Heading, saying: Str = "
   panic("that meeting never came up")
 }
 
-pub fn right_action(tab: BrowserTab) -> Action { textbook_action(lights_in_the_dark(tab), situation(tab)) }
+pub fn right_action(tab: BrowserTab) -> Action {
+  textbook_action(lights_in_the_dark(tab), situation(tab))
+}
 
-pub fn wrong_action(tab: BrowserTab) -> Action { if right_action(tab) == :give_way { :stand_on } else { :give_way } }
+pub fn wrong_action(tab: BrowserTab) -> Action {
+  if right_action(tab) == :give_way { :stand_on } else { :give_way }
+}

@@ -33,7 +33,11 @@ fn look_for_loss() { @loss = loss_in_storage() }
 pub fn dismiss_loss() { @loss = none }
 
 pub fn record(entry: Entry) {
-  @book.change(it => it.record(entry.attempt))
+  @book.change(it => {
+    it.record(entry.attempt)
+    it.record_action(entry.decision)
+  })
+
   dismiss_loss()
 }
 

@@ -137,19 +137,19 @@ pub fn action_taken(decision: Decision) -> Text {
 }
 
 pub table grounds(ruling: Ruling) -> Str {
-  :overtaken => "She's overtaking you from astern, so it's for her to keep clear (Rule 13)."
-  :overtaking => "You see her sternlight and no sidelight, so you're overtaking, and must keep clear (Rule 13)."
-  :anchored => "Her two white lights say that she's at anchor (Rule 30). She can't move, so you keep clear."
-  :overtaking_or_anchored => "Either you're overtaking her (Rule 13), or she's at anchor. Whichever it is, you keep clear."
-  :trawling => "She's trawling, so both power and sail keep out of her way (Rule 18)."
-  :power_meets_sail => "She's under sail and you're under power, and power gives way to sail (Rule 18)."
-  :sail_meets_power => "She's under power and you're under sail, and power gives way to sail (Rule 18)."
-  :head_on => "You're both under power and meeting head-on, so each turns to starboard (Rule 14)."
+  :overtaken               => "She's overtaking you from astern, so it's for her to keep clear (Rule 13)."
+  :overtaking              => "You see her sternlight and no sidelight, so you're overtaking, and must keep clear (Rule 13)."
+  :anchored                => "Her two white lights say that she's at anchor (Rule 30). She can't move, so you keep clear."
+  :overtaking_or_anchored  => "Either you're overtaking her (Rule 13), or she's at anchor. Whichever it is, you keep clear."
+  :trawling                => "She's trawling, so both power and sail keep out of her way (Rule 18)."
+  :power_meets_sail        => "She's under sail and you're under power, and power gives way to sail (Rule 18)."
+  :sail_meets_power        => "She's under power and you're under sail, and power gives way to sail (Rule 18)."
+  :head_on                 => "You're both under power and meeting head-on, so each turns to starboard (Rule 14)."
   :crossing_from_starboard => "You're both under power, and she's crossing from your starboard side, so you keep clear (Rule 15)."
-  :crossing_from_port => "You're both under power, and she's crossing from your port side, so she keeps clear (Rule 15)."
-  :tack_unknown => "You're both under sail, and you have the wind to port. She's to windward, and you can't tell her tack from her lights, so you keep clear (Rule 12)."
-  :wind_to_port => "You're both under sail. You have the wind to port and she has it to starboard, so you keep clear (Rule 12)."
-  :wind_to_starboard => "You're both under sail, and you have the wind to starboard. She has it to port or is to windward of you, so she keeps clear (Rule 12)."
+  :crossing_from_port      => "You're both under power, and she's crossing from your port side, so she keeps clear (Rule 15)."
+  :tack_unknown            => "You're both under sail, and you have the wind to port. She's to windward, and you can't tell her tack from her lights, so you keep clear (Rule 12)."
+  :wind_to_port            => "You're both under sail. You have the wind to port and she has it to starboard, so you keep clear (Rule 12)."
+  :wind_to_starboard       => "You're both under sail, and you have the wind to starboard. She has it to port or is to windward of you, so she keeps clear (Rule 12)."
 }
 
 pub fn score(tally: Tally) -> Text { "{tally.seen - tally.missed} of {tally.seen}" }

@@ -1,8 +1,10 @@
 import json
 import ./compass { Heading }
 import ./fleet { Vessel }
+import ./meetings { Boat, Chance }
+import ./open_meetings { OpenMeeting }
 import ./sighting { Reading }
-import ./steering { Action }
+import ./steering { Action, Decision }
 import ./troubles { Attempt, Trouble }
 
 pub fn every_reading() -> List<Reading> {
@@ -120,7 +122,10 @@ pub fn saved_with_damage(answers: [(Attempt, Damage?)]) -> Text {
 // A slow model of the six lines, which goes by the words for the lights and for the meeting.
 pub fn textbook_action(lights: Str, told: Str) -> Action {
   if told.contains("astern") { return :stand_on }
-  if lights.ends_with("white") or lights == "a lone white light" or lights.contains(",") { return :give_way }
+  if lights.ends_with("white") or lights == "a lone white light" or lights.contains(",") {
+    return :give_way
+  }
+
   if lights.starts_with("green over white") { return :give_way }
   match (told.contains("under power"), lights.starts_with("white")) {
     (true, false) => :give_way
@@ -129,4 +134,54 @@ pub fn textbook_action(lights: Str, told: Str) -> Action {
     (true, true) => if told.contains("starboard bow") { :give_way } else { :stand_on }
     (false, false) => if told.contains("port beam") { :give_way } else { :stand_on }
   }
+}
+
+pub fn decision(boat: Boat, vessel: Vessel, heading: Heading, action: Action) -> Decision {
+  Decision {
+    truth: Reading { vessel, heading },
+    boat,
+    chance: Chance { is_astern: false, wind: :port },
+    action,
+  }
+}
+
+// A decision about one of the samples, so that generated ones often share a meeting.
+pub data Turn { truth: Sample, boat: Boat, chance: Chance, action: Action }
+
+pub fn Turn.decision(self) -> Decision {
+  Decision { ..decision(@boat, @truth.vessel, @truth.heading, @action), chance: @chance }
+}
+
+// The lights, and the rest of the meeting in words.
+fn textbook_meeting(it: Decision) -> (Text, Text) {
+  (place, wind) = match if it.truth.vessel.is_anchored() { 0 } else { it.truth.heading } {
+    70..=175 => ("port bow", "port")
+    185..=290 => ("starboard bow", "starboard")
+    180 if it.chance.is_astern => ("astern", it.chance.wind.name)
+    else => ("ahead", it.chance.wind.name)
+  }
+
+  (
+    textbook_lights(it.truth),
+    if it.boat == :power { "under power, {place}" } else { "{place}, {wind} beam" },
+  )
+}
+
+fn is_by_the_book(it: Decision) -> Bool {
+  (lights, told) = textbook_meeting(it)
+  it.action == textbook_action(lights, told)
+}
+
+// A slow model: a mistake is open if its meeting has come up less than twice since, and gone well.
+pub fn plain_meetings(decisions: [Decision]) -> List<OpenMeeting> {
+  var open = List<OpenMeeting>()
+  for i, mistake in decisions {
+    if is_by_the_book(mistake) { continue }
+    since = decisions[i + 1..].filter(it => textbook_meeting(it) == textbook_meeting(mistake))
+    if since.size < 2 and since.all(is_by_the_book) {
+      open.push(OpenMeeting { mistake, owed: 2 - since.size })
+    }
+  }
+
+  open
 }

@@ -1,18 +1,62 @@
 // The student's latest answers, from which everything that the drill knows of her is worked out.
 import json { Json }
+import ./meetings { Meeting }
+import ./open_meetings { OpenMeeting, OpenMeetings, owed_after, owed_in }
 import ./sighting { Pattern }
+import ./steering { Decision }
 import ./troubles { Attempt, Trouble, Troubles, owed_after_all, owed_after_one, owed_on }
 
 pub const capacity = 500
 
+// `age` is how many answers have come since, with an action or without.
+pub data Logged { decision: Decision, age: Age }
+pub Logged is Json
+
+pub type Age = Int where 0 <= it < capacity
+
 // The attempts are listed from the oldest to the newest. `carried` has what was still open before
 // the first of them, so that a miss isn't forgiven just for being old.
-pub data Logbook { attempts: List<Attempt> = [], carried: List<Trouble> = [] }
+//
+// Her actions are kept apart from the attempts, so that neither a wrong one nor a damaged one can
+// touch a reading. `meetings` has those that are open now, however long ago they were opened.
+pub data Logbook {
+  attempts: List<Attempt> = [],
+  carried: List<Trouble> = [],
+  actions: List<Logged> = [],
+  meetings: List<OpenMeeting> = [],
+}
+
 pub Logbook is Json
 
 pub fn Logbook.open_troubles(self) -> Troubles { Troubles.after(@attempts, carried: @carried) }
 
+pub fn Logbook.open_meetings(self) -> OpenMeetings { OpenMeetings.resumed(@meetings) }
+
+// Every answer is recorded here too, so that an action is forgotten along with its attempt.
+pub fn Logbook.record_action(edit self, decision: Decision?) {
+  claim @attempts == old @attempts and @carried == old @carried
+  spec kept = (old @actions).filter(it => it.age < 499).map(it => it.decision)
+  claim @actions.map(it => it.decision) == if decision is some(made) { kept + [made] } else { kept }
+  claim match decision {
+    none => @meetings == old @meetings
+    some(made) => every meeting: Meeting {
+      owed_in(@open_meetings().open, meeting)
+        == owed_after(owed_in((old self).open_meetings().open, meeting), meeting, made)
+    }
+  }
+
+  @actions =
+    @actions.filter(it => it.age + 1 < capacity).map(it => Logged { ..it, age: it.age + 1 })
+  made = decision else return
+  @actions.push(Logged { decision: made, age: 0 })
+  var learned = @open_meetings()
+  learned.learn(made)
+  @meetings = learned.open
+  proof filter_all(@meetings, it => it.is_sound())
+}
+
 pub fn Logbook.record(edit self, attempt: Attempt) {
+  claim @actions == old @actions and @meetings == old @meetings
   claim @attempts == (old @attempts + [attempt])[max(old @attempts.size + 1 - capacity, 0)..]
 
   // What's owed changes by this answer alone, even if an old one has to make room for it.

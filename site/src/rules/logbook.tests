@@ -1,4 +1,4 @@
-import ./helpers { Exchange, attempt, plain_troubles }
+import ./helpers { Exchange, Turn, attempt, decision, plain_meetings, plain_troubles }
 
 test "a full logbook forgets its oldest answer" {
   (first, later) = (attempt(:ship, 0, :ship, 90), attempt(:trawler, 0, :trawler, 0))
@@ -43,4 +43,34 @@ test "carried misses that make no sense are dropped, and the rest are kept" {
 
   book = Logbook { attempts: [miss], carried: each([sound, damaged], [damaged, sound]) }
   expect book.open_troubles().open == [sound, Trouble { miss, owed: 2 }]
+}
+
+test "the open meetings, and their order, agree with a plain model" (turns: List<Turn>) {
+  var book = Logbook {}, decisions = List<Decision>()
+
+  // Each meeting is met several times over, so that some are closed and some opened again.
+  for round in 0..4 {
+    for i, turn in turns {
+      made = turn.decision()
+      decisions.push(
+        if (i + round) % 3 == 0 { made } else { Decision { ..made, action: made.ruling().action } }
+      )
+    }
+  }
+
+  for made in decisions { book.record_action(made) }
+  expect book.open_meetings().open == plain_meetings(decisions)
+}
+
+test "an action is forgotten after 500 more answers, and its meeting stays open" {
+  mistake = decision(:sail, :sailboat, 90, :stand_on)
+  later = each(none, some(decision(:power, :sailboat, 90, :give_way)))
+  var book = Logbook {}
+  book.record_action(mistake)
+  for _ in 0..499 { book.record_action(later) }
+  expect book.actions[0].decision == mistake
+  book.record_action(later)
+  expect book.actions.size == if later is none { 0 } else { 500 }
+  expect book.actions.all(it => it.decision == later)
+  expect book.open_meetings().open == [OpenMeeting { mistake, owed: 2 }]
 }

@@ -1,14 +1,16 @@
-import ./helpers { Damage, Exchange, attempt, plain_troubles, saved_with_damage }
+import ./helpers { Damage, Exchange, Turn, attempt, decision, plain_troubles, saved_with_damage }
 
 test "a logbook that the page saved is read back whole" (
   older: List<Exchange>,
   latest: List<Exchange>,
+  turns: List<Turn>,
 ) {
-  book = Logbook {
+  var book = Logbook {
     attempts: latest.map(it => it.attempt()),
     carried: plain_troubles(older.map(it => it.attempt())),
   }
 
+  for turn in turns { book.record_action(turn.decision()) }
   for text in [json.encode(book), json.pretty(json.encode(book))] {
     expect sound_part(text) == book and loss_in(text) is none
   }
@@ -34,6 +36,14 @@ const sample = Logbook {
     Trouble { miss: attempt(:pilot_boat, 90, :trawler, 90), owed: 2 },
     Trouble { miss: attempt(:ship, 180, :ship, 0), owed: 1 },
   ],
+  actions: [
+    Logged { decision: decision(:power, :ship, 120, :stand_on), age: 2 },
+    Logged { decision: decision(:sail, :sailboat, 90, :stand_on), age: 0 },
+  ],
+  meetings: [
+    OpenMeeting { mistake: decision(:power, :ship, 180, :give_way), owed: 1 },
+    OpenMeeting { mistake: decision(:sail, :sailboat, 90, :stand_on), owed: 2 },
+  ],
 }
 
 // Where a part of the sample starts and ends in its text.
@@ -42,7 +52,8 @@ fn place_of(part: Str) -> (Int, Int) {
   (start, start + part.size)
 }
 
-test "a wrong character anywhere costs her at most the answer or the old miss that it's in" {
+test "a wrong character anywhere costs her at most the answer, old miss, action or meeting that it's in" {
+  set_time_limit(120s)
   stray = each("x", "\{", "}", "[", "]", "\"", ",", ":", "\\", "é")
   text = json.encode(sample)
   for at in 0..text.size {
@@ -51,6 +62,8 @@ test "a wrong character anywhere costs her at most the answer or the old miss th
     spared = Logbook {
       attempts: sample.attempts.filter(it => not is_at(at, json.encode(it))),
       carried: sample.carried.filter(it => not is_at(at, json.encode(it))),
+      actions: sample.actions.filter(it => not is_at(at, json.encode(it))),
+      meetings: sample.meetings.filter(it => not is_at(at, json.encode(it))),
     }
 
     expect book == spared or book == sample
@@ -69,6 +82,8 @@ test "a logbook that was cut short keeps all that came before the cut" {
     expect sound_part(text[..size]) == Logbook {
       attempts: sample.attempts.filter(it => place_of(json.encode(it)).1 <= size),
       carried: sample.carried.filter(it => place_of(json.encode(it)).1 <= size),
+      actions: sample.actions.filter(it => place_of(json.encode(it)).1 <= size),
+      meetings: sample.meetings.filter(it => place_of(json.encode(it)).1 <= size),
     }
   }
 }
@@ -86,6 +101,17 @@ test "an old miss that makes no sense is a loss, and isn't saved again" {
     Trouble { miss: attempt(:trawler, 0, :ship, 90), owed: 3 },
   )
   text = json.encode(Logbook { ..sample, carried: sample.carried + [senseless] })
+  expect sound_part(text) == sample and loss_in(text) == :part
+}
+
+test "an open meeting that makes no sense is a loss, and isn't saved again" {
+  senseless = each(
+    sample.meetings[0],
+    OpenMeeting { mistake: decision(:power, :trawler, 90, :give_way), owed: 2 },
+    OpenMeeting { mistake: decision(:power, :trawler, 90, :stand_on), owed: 0 },
+    OpenMeeting { mistake: decision(:power, :trawler, 90, :stand_on), owed: 3 },
+  )
+  text = json.encode(Logbook { ..sample, meetings: sample.meetings + [senseless] })
   expect sound_part(text) == sample and loss_in(text) == :part
 }
 

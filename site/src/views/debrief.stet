@@ -58,7 +58,12 @@ pub view Debrief(attempt: Attempt, decision: Decision?) {
     <div><h3>"For the next sighting"</h3><ModeChoice/></div>
     <div class="onward">
       <button on.click={study.look_over(attempt.truth)}>"Look her over"</button>
-      <button class="primary" autofocus aria-describedby={if decision is none { "verdict" } else { "verdict action-mark" }} on.click={drill.move_on()}>
+      <button
+        class="primary"
+        autofocus
+        aria-describedby={if decision is none { "verdict" } else { "verdict action-mark" }}
+        on.click={drill.move_on()}
+      >
         if drill.current.bell() < watch.length { "Next sighting" } else { "End the watch" }
         <Icon name={icons.moon}/>
       </button>

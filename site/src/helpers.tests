@@ -184,3 +184,7 @@ pub fn right_action(tab: BrowserTab) -> Action {
 pub fn wrong_action(tab: BrowserTab) -> Action {
   if right_action(tab) == :give_way { :stand_on } else { :give_way }
 }
+
+pub fn meetings_listed(tab: BrowserTab) -> List<Text> {
+  tab.texts(css(".meetings :is(p, figcaption)"))
+}

@@ -24,6 +24,8 @@ pub live has_letters = @letters.value
 
 pub live attempts = @book.value.attempts
 pub live open_troubles = @book.value.open_troubles()
+pub live decisions = @book.value.actions.map(it => it.decision)
+pub live open_meetings = @book.value.open_meetings()
 
 // What couldn't be read, until she dismisses that news or the logbook is saved again.
 pub var loss = loss_in_storage()

@@ -1,7 +1,10 @@
 import json
 import test_tabs { BrowserTab, css, open_tab }
-import ./helpers { answer, answer_rightly, figures, open_with, storage_key, verdict }
-import ./rules/helpers as rule_helpers { Damage, attempt, saved_with_damage }
+import ./helpers {
+  answer, answer_rightly, figures, meetings_listed, open_at_the_helm, open_meeting, open_with,
+  wrong_action, storage_key, verdict,
+}
+import ./rules/helpers as rule_helpers { Damage, attempt, decision, saved_with_damage }
 import ./rules/troubles { Trouble }
 
 with test_tabs
@@ -149,4 +152,72 @@ test "a saved answer that now fits is a miss in no count or list" {
   expect figures(tab) == ["2", "100%", "0"] and tab.count(css(".mix-up")) == 0
   expect tab.texts(css(".petal.sure text")) == ["2/2", "Starboard beam"]
   expect tab.texts(css("tbody tr:nth-child(4) :is(th, td)")) == ["Ship", "1", "1", ""]
+}
+
+test "a wrong action is saved, opens its meeting, and leaves a valid reading alone" {
+  tab = open_meeting("Under sail", :sailboat, 90)
+  tab.click("Stand on")
+  answer(tab, "Sailboat", 90)
+  expect verdict(tab) == "Well read"
+  tab.reload()
+  tab.click("Logbook")
+  expect figures(tab) == ["1", "100%", "0", "0 of 1"] and notices(tab) == []
+  expect meetings_listed(tab) == [
+    "You're under sail. The lights are on your port bow, and the wind is on your port beam.",
+    "You saw a lone green light",
+    "You chose “Stand on”. The right action is “Give way”.",
+    "Take the right action 2 more times",
+  ]
+}
+
+test "a wrong reading opens its pattern, and a meeting only if the action was wrong too" {
+  (action, score, open) = each(("Stand on", "1 of 1", 0), ("Give way", "0 of 1", 1))
+  tab = open_at_the_helm("Under power")
+  tab.click(action)
+  answer(tab, "Trawler", 120)
+  expect verdict(tab) == "Not that type" and tab.is_visible("Right action") == (open == 0)
+  tab.click("Logbook")
+  expect figures(tab) == ["1", "0%", "1", score] and tab.count(css(".meetings li")) == open
+}
+
+test "a damaged action costs her neither its sighting nor the other actions" {
+  var sound = Logbook {}
+  for made in [
+    decision(:power, :ship, 120, :stand_on),
+    decision(:power, :ship, 180, :both_turn),
+    decision(:sail, :trawler, 240, :give_way),
+  ] {
+    sound.record(
+      attempt(made.truth.vessel, made.truth.heading, made.truth.vessel, made.truth.heading)
+    )
+    sound.record_action(made)
+  }
+
+  tab = open_with(
+    json.encode(sound).replace(`"both_turn"`, each(`"ram_her"`, "null", `"`, `}}`, `{{`))
+  )
+  expect notices(tab) == [some_lost]
+  tab.click("Logbook")
+  expect figures(tab) == ["3", "100%", "0", "2 of 2"]
+}
+
+test "a logbook from before there were meetings opens as it was" {
+  tab = open_with(partly_damaged.replace("123", "120"))
+  tab.click("Logbook")
+  expect figures(tab) == ["3", "66%", "1"] and meetings_listed(tab) == [] and notices(tab) == []
+}
+
+test "two tabs keep each other's actions, and clearing removes them but not the choice of boat" {
+  (one, other) = (open_at_the_helm("Under power"), open_tab("/"))
+  one.click(wrong_action(one).label)
+  answer_rightly(one)
+  other.click("Under sail")
+  other.click(wrong_action(other).label)
+  answer_rightly(other)
+  one.click("Logbook")
+  expect figures(one) == ["2", "100%", "0", "0 of 2"] and one.count(css(".meetings li")) == 2
+  clear_logbook(one)
+  expect one.is_visible("Nothing logged yet")
+  expect all_stored(one)
+    == ["{storage_key}={json.encode(Logbook {})}", `boat-lights.mode="under_sail"`]
 }

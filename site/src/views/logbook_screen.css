@@ -1,5 +1,7 @@
 .stats { grid-template-columns: repeat(3, minmax(0, 1fr)); }
 
+.stats.four { grid-template-columns: repeat(4, minmax(0, 1fr)); }
+
 .confusions {
   display: grid;
   grid-template-columns: minmax(0, 5fr) minmax(0, 6fr);
@@ -26,6 +28,12 @@
   background: var(--card);
 }
 
+.scene {
+  display: grid;
+  grid-template-columns: auto minmax(0, 1fr);
+  gap: 10px;
+}
+
 .owed {
   color: var(--brass);
   font-size: 0.85rem;
@@ -41,4 +49,8 @@ footer {
 
 @media (max-width: 900px) {
   .confusions { grid-template-columns: minmax(0, 1fr); }
+}
+
+@media (max-width: 760px) {
+  .stats.four { grid-template-columns: repeat(2, minmax(0, 1fr)); }
 }

@@ -11,18 +11,25 @@ import ../saved
 import ../screens
 import ../words
 import ./lights { Swatch }
+import ./plan { Plan }
 import ./rose { Rose }
 
 pub view LogbookScreen() {
   live percent = tallies.overall(saved.attempts).percent_right()
+  live has_steered = not saved.decisions.is_empty() or not saved.open_meetings.open.is_empty()
 
   <div class="report">
     // An old miss may be all that could be read of a damaged logbook.
-    if not saved.attempts.is_empty() or not saved.open_troubles.open.is_empty() {
-      <dl class="stats">
+    if not saved.attempts.is_empty() or not saved.open_troubles.open.is_empty() or @has_steered {
+      <dl class="stats" class.four={@has_steered}>
         <div><dt>"Sightings"</dt><dd>"{saved.attempts.size}"</dd></div>
         <div><dt>"Read right"</dt><dd>{@percent.map(it => "{it}%") else "–"}</dd></div>
         <div><dt>"To master"</dt><dd>"{saved.open_troubles.open.size}"</dd></div>
+        if @has_steered {
+          <div>
+            <dt>"Actions right"</dt><dd>{words.score(tallies.of_actions(saved.decisions))}</dd>
+          </div>
+        }
       </dl>
       <div class="confusions">
         <div>
@@ -38,6 +45,7 @@ pub view LogbookScreen() {
         </div>
       </div>
       <TroubleList/>
+      if @has_steered { <MeetingList/> }
       <footer>
         <p class="muted">"Your last {logbook.capacity} answers are kept, in this browser only."</p>
         <button on.click={await start_afresh()}>"Clear the logbook"</button>
@@ -118,6 +126,35 @@ view TroubleList() {
             />
           </div>
           <p class="owed">"Read it right {trouble.owed.with_noun("more time", "more times")}"</p>
+        </li>
+      }
+    </ul>
+  </div>
+}
+
+view MeetingList() {
+  <div>
+    <h2>"Open meetings"</h2>
+    <p class="muted">
+      if saved.open_meetings.open.is_empty() {
+        "There are none."
+      } else {
+        "The five newest for the boat that you choose will come back, and the rest wait."
+      }
+    </p>
+    <ul class="troubles meetings">
+      for open in saved.open_meetings.open.reversed()
+          key "{open.meeting().lights.words()} {words.situation(open.meeting())}" {
+        <li>
+          <p>{words.situation(open.meeting())}</p>
+          <div class="scene">
+            <Plan meeting={open.meeting()}/>
+            <Swatch title="You saw" reading={open.mistake.truth}/>
+          </div>
+          <p>{words.action_taken(open.mistake)}</p>
+          <p class="owed">
+            "Take the right action {open.owed.with_noun("more time", "more times")}"
+          </p>
         </li>
       }
     </ul>

@@ -14,8 +14,9 @@ const opening = Question {
   chance: Chance { is_astern: false, wind: :port },
 }
 
-// This many throws make it all but certain that one of them has new lights.
-const throw_count = 24
+// This many throws make it all but certain that one of them has new lights, even when two in three
+// are of the meeting that was just revealed.
+const throw_count = 48
 
 pub var current = Watch(first_question())
 pub var vessel: Vessel? = none
@@ -75,12 +76,19 @@ fn first_question() -> Question {
 fn lights_on_show() -> Pattern { sighting.pattern_of(@current.dots()) }
 
 fn next_question(last_seen: Pattern?) -> Question {
-  questions.next(saved.open_troubles, last_seen, List.filled_by(throw_count, _ => throw_dice()))
+  due = saved.open_meetings.due(saved.mode.boat)
+  questions.next(
+    saved.open_troubles,
+    due,
+    last_seen,
+    List.filled_by(throw_count, _ => throw_dice()),
+  )
 }
 
 fn throw_dice() -> Dice {
   Dice {
     review: die(),
+    kind: die(),
     trouble: die(),
     reason: die(),
     vessel: die(),

@@ -1,7 +1,8 @@
 import test_tabs { BrowserTab, css, open_tab }
 import ./helpers {
   answer, answer_rightly, expect_model, figures, go_on, heading_shown, lights_in_the_dark, revealed,
-  turn_to, verdict,
+  meetings_listed, open_at_the_helm, open_meeting, right_action, situation, turn_to, verdict,
+  wrong_action,
 }
 import ./rules/helpers as rule_helpers {
   every_reading, fits_textbook, may_show, plain_troubles, textbook_lights,
@@ -262,4 +263,93 @@ test "a motorboat is a lawful reading of two masthead lights, and no miss" {
   expect verdict(tab) == "That fits too" and tab.count(css(".bells .right")) == 1
   tab.click("Logbook")
   expect figures(tab) == ["1", "100%", "0"]
+}
+
+const meeting_again = "This meeting came back because you took the wrong action in it."
+
+fn go_to_next_night(tab: BrowserTab) {
+  go_on(tab)
+  if tab.is_visible("Stand another watch") { go_on(tab) }
+}
+
+fn steer_and_answer_rightly(tab: BrowserTab) {
+  if situation(tab) != "" { tab.click(right_action(tab).label) }
+  answer_rightly(tab)
+}
+
+test "a meeting waits for its own boat, and then comes back until she has got it right twice" {
+  set_time_limit(120s)
+  other_mode = each("Lights only", "Under power")
+  tab = open_meeting("Under sail", :sailboat, 90)
+  tab.click("Stand on")
+  answer_rightly(tab)
+  tab.click(other_mode)
+  for _ in 0..8 {
+    go_to_next_night(tab)
+    steer_and_answer_rightly(tab)
+    expect tab.count(css(".why")) == 0
+  }
+
+  var repeats = 0
+  for _ in 0..24 {
+    tab.click("Under sail")
+    go_to_next_night(tab)
+    is_repeat = lights_in_the_dark(tab) == "a lone green light"
+    if is_repeat { repeats += 1 }
+
+    // She answers the first in another boat, so it's no review, and takes nothing off.
+    if is_repeat and repeats == 1 { tab.click(other_mode) }
+    steer_and_answer_rightly(tab)
+    if not (is_repeat and repeats is 2 | 3) { expect tab.count(css(".why")) == 0 }
+    tab.click("Logbook")
+    expect tab.texts(css(".meetings .owed")).join("") == match repeats {
+      0 | 1 => "Take the right action 2 more times"
+      2 => "Take the right action 1 more time"
+      else => ""
+    }
+
+    tab.click("Drill")
+  }
+
+  expect repeats >= 3
+}
+
+test "all through an evening at the helm, the marks and the reviews agree with a plain list" {
+  set_time_limit(240s)
+  tab = open_at_the_helm(each("Under power", "Under sail"))
+  var open = List<(Text, Int)>(), reviews = 0, last_lights = ""
+  for round in 0..48 {
+    lights = lights_in_the_dark(tab)
+    met = "{situation(tab).replace(" There's risk of collision.", "")} You saw {lights}"
+    expect lights != last_lights
+    last_lights = lights
+    is_wrong = round % 3 == 0
+    tab.click(if is_wrong { wrong_action(tab).label } else { right_action(tab).label })
+    answer_rightly(tab)
+    expect tab.is_visible(if is_wrong { "Wrong action" } else { "Right action" })
+    for why in tab.texts(css(".why")) {
+      expect why == meeting_again and open[..min(open.size, 5)].any(it => it.0 == met)
+      reviews += 1
+    }
+
+    for edit it in open {
+      if it.0 == met {
+        it.1 = if is_wrong { 0 } else { it.1 - 1 }
+      }
+    }
+
+    open.retain(it => it.1 > 0)
+    if is_wrong { open.insert(0, (met, 2)) }
+    go_to_next_night(tab)
+  }
+
+  expect 20 <= reviews <= 38
+  tab.click("Logbook")
+  expect figures(tab) == ["48", "100%", "0", "32 of 48"]
+  listed = meetings_listed(tab)
+  expect listed.size == 4 * open.size
+  for i, it in open {
+    expect "{listed[4 * i]} {listed[4 * i + 1]}" == it.0
+      and listed[4 * i + 3].contains("{it.1} more")
+  }
 }

@@ -2,7 +2,7 @@
 import ./rules/compass { Heading }
 import ./rules/fleet { LampSet, Vessel }
 import ./rules/marking { Span }
-import ./rules/meetings { Meeting, Place }
+import ./rules/meetings { Boat, Meeting, Place }
 import ./rules/questions { Reason }
 import ./rules/rescue { Loss }
 import ./rules/sighting { Reading }
@@ -78,11 +78,16 @@ fn span(run: Span) -> Text {
   "{degrees(run.first)}{through} to {degrees(run.last)}"
 }
 
-pub table why_asked(reason: Reason) -> Str? {
-  :fresh          => none
-  :missed_pattern => "This came back because you misread its pattern."
-  :lookalike      => "This came up because you took other lights for it."
-  :missed_angle   => "This came up because you misjudged its angle."
+// `boat` is the one that she answered in. If she changed it, she didn't have the same meeting.
+pub fn why_asked(reason: Reason, boat: Boat? = none) -> Str? {
+  match reason {
+    :missed_pattern => "This came back because you misread its pattern."
+    :lookalike => "This came up because you took other lights for it."
+    :missed_angle => "This came up because you misjudged its angle."
+    :missed_meeting(asked_for) if asked_for == boat =>
+      "This meeting came back because you took the wrong action in it."
+    :missed_meeting(_) | :fresh => none
+  }
 }
 
 pub table reminder(vessel: Vessel) -> Str {

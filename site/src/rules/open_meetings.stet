@@ -1,9 +1,10 @@
 // The meetings in which the student has yet to make up for a wrong action.
 import json { Json }
-import ./meetings { Meeting }
+import ./meetings { Boat, Meeting }
 import ./steering { Decision }
 
 const actions_to_close = 2
+const meetings_in_play = 5
 
 // A wrong action, and how many right ones she still owes in its meeting.
 pub data OpenMeeting { mistake: Decision, owed: Int }
@@ -53,6 +54,16 @@ pub fn OpenMeetings.resumed(saved: [OpenMeeting]) -> OpenMeetings {
   }
 
   OpenMeetings { open }
+}
+
+// The mistakes whose meetings are reviewed in this boat, from the oldest to the newest.
+pub fn OpenMeetings.due(self, boat: Boat?) -> List<Decision> {
+  spec own = @open.filter(it => it.mistake.boat == boat).map(it => it.mistake)
+  claim result == own[max(own.size - 5, 0)..]
+  claim if boat is none { result.is_empty() }
+
+  mistakes = @open.filter(it => it.mistake.boat == boat).map(it => it.mistake)
+  mistakes[max(mistakes.size - meetings_in_play, 0)..]
 }
 
 pub fn OpenMeetings.learn(edit self, decision: Decision) {

@@ -1,18 +1,20 @@
 // Chooses the next question. The random numbers are passed in, so the choice can be proved.
 import ./compass { Heading }
 import ./fleet { Vessel }
-import ./meetings { Chance }
+import ./meetings { Boat, Chance, meeting_of }
 import ./sighting { Pattern, Reading }
+import ./steering { Decision }
 import ./troubles { Attempt, Troubles }
 
 // Why a question was asked. It's the same pattern as one that she missed, the lookalike that she
-// took it for, or any vessel at the angle that she misjudged.
-pub type Reason = fresh | missed_pattern | lookalike | missed_angle
+// took it for, any vessel at the angle that she misjudged, or a meeting that she got wrong.
+pub type Reason = fresh | missed_pattern | lookalike | missed_angle | missed_meeting(Boat)
 pub data Question { truth: Reading, chance: Chance, reason: Reason = :fresh }
 
 // A random number for each choice that's made.
 pub data Dice {
   review: u16,
+  kind: u16,
   trouble: u16,
   reason: u16,
   vessel: u16,
@@ -29,29 +31,37 @@ const nudge_steps = 4
 const under_way: List<Vessel> = Vessel.all.filter(vessel => not vessel.is_anchored())
 
 // Takes the first throw that doesn't repeat the lights that she has just been shown the answer to.
-pub fn next(troubles: Troubles, last_seen: Pattern?, throws: [Dice]) -> Question {
+// `due` has a wrong action for each meeting that may be reviewed.
+pub fn next(troubles: Troubles, due: [Decision], last_seen: Pattern?, throws: [Dice]) -> Question {
   require not throws.is_empty()
-  spec has_new_lights = throws.any(it => ask(troubles, it).truth.pattern() != last_seen)
+  spec has_new_lights = throws.any(it => ask(troubles, due, it).truth.pattern() != last_seen)
   claim if has_new_lights { result.truth.pattern() != last_seen }
 
   // It's the question of one throw, and only throws that repeat those lights are passed over.
   claim any taken in 0..throws.size {
-    is_called_for(result, troubles, throws[taken])
-      and every it in throws[..taken] { ask(troubles, it).truth.pattern() == last_seen }
+    is_called_for(result, troubles, due, throws[taken])
+      and every it in throws[..taken] { ask(troubles, due, it).truth.pattern() == last_seen }
   }
 
-  claim if result.reason != :fresh {
-    any trouble in troubles.open { is_review_of(result, trouble.miss) }
+  claim match result.reason {
+    :fresh => true
+    :missed_meeting(_) => any mistake in due { is_repeat_of(result, mistake) }
+    else => any trouble in troubles.open { is_review_of(result, trouble.miss) }
   }
 
-  dice = throws.first_where(it => ask(troubles, it).truth.pattern() != last_seen) else throws[0]
-  ask(troubles, dice)
+  dice =
+    throws.first_where(it => ask(troubles, due, it).truth.pattern() != last_seen) else throws[0]
+  ask(troubles, due, dice)
 }
 
-fn ask(troubles: Troubles, dice: Dice) -> Question {
-  claim is_called_for(result, troubles, dice)
+fn ask(troubles: Troubles, due: [Decision], dice: Dice) -> Question {
+  claim is_called_for(result, troubles, due, dice)
 
   count = troubles.open.size
+  if dice.review % 3 != 0 and not due.is_empty() and (count == 0 or dice.kind % 2 == 0) {
+    return repeat(due[dice.trouble % due.size], dice)
+  }
+
   if count == 0 or dice.review % 3 == 0 {
     return Question { truth: fresh_reading(dice), chance: chance_thrown(dice) }
   }
@@ -59,14 +69,24 @@ fn ask(troubles: Troubles, dice: Dice) -> Question {
   review(troubles.open[count - 1 - dice.trouble % min(count, troubles_in_play)].miss, dice)
 }
 
-// Two throws in three go back to a mistake, so long as there is one, and the five newest mistakes
-// have an equal share of those.
-spec fn is_called_for(question: Question, troubles: Troubles, dice: Dice) -> Bool {
+// Two throws in three go back to a mistake, so long as there is one. Meetings and patterns share
+// those evenly, and so do the meetings that are due, and the five newest patterns.
+spec fn is_called_for(question: Question, troubles: Troubles, due: [Decision], dice: Dice) -> Bool {
+  is_meetings_turn = troubles.open.is_empty() or dice.kind % 2 == 0
+  if due.size > 0 and dice.review % 3 != 0 and is_meetings_turn {
+    return is_repeat_of(question, due[dice.trouble % due.size])
+  }
+
   if question.chance != chance_thrown(dice) { return false }
   count = troubles.open.size
   if count == 0 or dice.review % 3 == 0 { return question.reason == :fresh }
   miss = troubles.open[count - 1 - dice.trouble % min(count, 5)].miss
   question.reason == reason_thrown(miss, dice) and is_review_of(question, miss)
+}
+
+spec fn is_repeat_of(question: Question, mistake: Decision) -> Bool {
+  question.reason == :missed_meeting(mistake.boat)
+    and meeting_of(question.truth.pattern(), mistake.boat, question.chance) == mistake.meeting()
 }
 
 // Half of the reviews are of the pattern itself. A quarter are of the angle, if she misjudged it.
@@ -83,7 +103,7 @@ spec fn is_review_of(question: Question, miss: Attempt) -> Bool {
     :missed_angle => miss.is_angle_missed()
       and not question.truth.vessel.is_anchored()
       and compass.degrees_apart(question.truth.heading, miss.truth.heading) <= 20
-    :fresh => false
+    :fresh | :missed_meeting(_) => false
   }
 }
 
@@ -97,15 +117,17 @@ spec fn is_close(a: Reading, b: Reading) -> Bool {
 // it for. `age` counts back from the newest miss.
 pub proof fn recent_misses_come_back(
   troubles: Troubles,
+  due: [Decision],
   age: Size,
   last_seen: Pattern?,
   throws: [Dice],
 ) {
   require age < min(troubles.open.size, 5)
   require not throws.is_empty() and throws[0].review % 3 != 0 and throws[0].trouble == age
+  require due.is_empty() or throws[0].kind % 2 == 1
 
   spec miss = troubles.open[troubles.open.size - 1 - age].miss
-  spec asked = next(troubles, last_seen, throws).truth.pattern()
+  spec asked = next(troubles, due, last_seen, throws).truth.pattern()
   claim if throws[0].reason % 4 == 0 and miss.truth.pattern() != last_seen {
     asked == miss.truth.pattern()
   }
@@ -131,6 +153,16 @@ fn review(miss: Attempt, dice: Dice) -> Question {
       }
     }
     else => Question { truth: nudged(miss.answer, dice), chance, reason: :lookalike }
+  }
+}
+
+fn repeat(mistake: Decision, dice: Dice) -> Question {
+  claim is_repeat_of(result, mistake)
+
+  Question {
+    truth: nudged(mistake.truth, dice),
+    chance: mistake.chance,
+    reason: :missed_meeting(mistake.boat),
   }
 }
 

@@ -1,8 +1,9 @@
 import random
-import ./helpers { attempt, every_reading }
+import ./helpers { attempt, decision, every_reading }
+import ./open_meetings { OpenMeetings }
 
 fn throw(edit rng: random.Rng) -> Dice {
-  numbers = List.filled_by(8, _ => u16(rng.below(65_536)))
+  numbers = List.filled_by(9, _ => u16(rng.below(65_536)))
   Dice {
     review: numbers[0],
     trouble: numbers[1],
@@ -12,13 +13,23 @@ fn throw(edit rng: random.Rng) -> Dice {
     heading: numbers[5],
     place: numbers[6],
     wind: numbers[7],
+    kind: numbers[8],
   }
 }
 
-fn questions_after(attempts: [Attempt], count: Size, last_seen: Pattern? = none) -> List<Question> {
+fn questions_after(
+  attempts: [Attempt],
+  count: Size,
+  last_seen: Pattern? = none,
+  due: [Decision] = [],
+  throw_count: Size = 12,
+) -> List<Question> {
   var rng = random.new(7)
   troubles = Troubles.after(attempts)
-  List.filled_by(count, _ => next(troubles, last_seen, List.filled_by(12, _ => throw(edit rng))))
+  List.filled_by(
+    count,
+    _ => next(troubles, due, last_seen, List.filled_by(throw_count, _ => throw(edit rng))),
+  )
 }
 
 test "with no mistakes, every vessel comes up on every heading" {
@@ -59,6 +70,7 @@ test "the lights that were just revealed aren't asked again at once" {
 test "there's still a question when every throw repeats those lights" {
   dice = Dice {
     review: 1,
+    kind: 0,
     trouble: 0,
     reason: 0,
     vessel: 0,
@@ -69,7 +81,7 @@ test "there's still a question when every throw repeats those lights" {
   }
 
   miss = attempt(:trawler, 120, :pilot_boat, 120)
-  expect next(Troubles.after([miss]), miss.truth.pattern(), [dice, dice]) == Question {
+  expect next(Troubles.after([miss]), [], miss.truth.pattern(), [dice, dice]) == Question {
     truth: miss.truth,
     chance: Chance { is_astern: true, wind: :port },
     reason: :missed_pattern,
@@ -101,4 +113,31 @@ test "for any vessel, both sidelights lie astern one time in three, and the wind
     expect 46 <= chances.count(it => it.wind == :port) * 100 / chances.size <= 54
     expect 13 <= chances.count(it => it.is_astern and it.wind == :port) * 100 / chances.size <= 20
   }
+}
+
+test "the five newest meetings of her boat share the reviews evenly with a missed pattern" {
+  var open = OpenMeetings.resumed([])
+  for boat in Boat.all {
+    for vessel in under_way { open.learn(decision(boat, vessel, 90, :both_turn)) }
+  }
+
+  asked = questions_after([attempt(:ship, 180, :ship, 0)], 3000, due: open.due(:power))
+  repeats = asked.filter(it => it.reason == :missed_meeting(:power))
+  expect 900 < repeats.size < 1100 and 900 < asked.count(it => it.reason == :fresh) < 1100
+  expect Set.of(repeats.map(it => it.truth.vessel)) == Set.of(under_way[1..])
+  expect not asked.any(it => it.reason == :missed_meeting(:sail))
+}
+
+test "a lone open meeting is two questions in three, but not straight after its own lights" {
+  mistake = decision(:sail, :sailboat, 90, :stand_on)
+  expect 620 < questions_after([], 1000, due: [mistake]).count(it => it.reason != :fresh) < 710
+
+  // Two throws in three are passed over here, so this needs as many as the page makes.
+  expect questions_after(
+    [],
+    500,
+    last_seen: mistake.truth.pattern(),
+    due: [mistake],
+    throw_count: 48,
+  ).all(it => it.reason == :fresh)
 }

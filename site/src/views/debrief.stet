@@ -21,7 +21,7 @@ pub view Debrief(attempt: Attempt, decision: Decision?) {
       </h2>
       <p>{words.explanation(attempt)}</p>
       if drill.current.revealed() is some(question)
-          and words.why_asked(question.reason) is some(why) {
+          and words.why_asked(question.reason, boat: decision?.boat) is some(why) {
         <p class="why muted">{why}</p>
       }
     </div>

@@ -101,11 +101,16 @@ view TypeTable() {
 }
 
 view TroubleList() {
+  live are_meetings_due = not saved.open_meetings.due(saved.mode.boat).is_empty()
+
   <div>
     <h2>"Patterns to master"</h2>
     <p class="muted">
       if saved.open_troubles.open.is_empty() {
-        "There are none. New questions come from the whole fleet."
+        "There are none."
+        if not @are_meetings_due { " New questions come from the whole fleet." }
+      } else if @are_meetings_due {
+        "The newest of these share the reviews with your open meetings."
       } else {
         "Most questions come from the newest of these, their lookalikes and their angles."
       }

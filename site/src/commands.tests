@@ -58,3 +58,18 @@ test "letters beside the lamps are remembered" {
   answer(tab, "Ship", 270)
   expect tab.texts(css(".swatch .letter")) == ["W", "W", "G", "W", "W", "R"]
 }
+
+test "the help teaches the six lines in their order, and says what's left out" {
+  tab = open_tab("/")
+  tab.press("?")
+  expect tab.texts(css("dialog ol li")).map(line => "{line.cut(':').0}") == [
+    "She's astern, overtaking",
+    "No sidelight shows",
+    "She's trawling",
+    "Power meets sail",
+    "Both under power",
+    "Both under sail",
+  ]
+  expect tab.has_text(css("dialog"), "Narrow channels and traffic lanes are left out.")
+  expect tab.count(css("dialog .shortcuts dt")) == 12
+}

@@ -10,3 +10,5 @@ h2 {
   grid-template-columns: repeat(auto-fit, minmax(120px, 1fr));
   gap: 10px;
 }
+
+ol { margin-block: 8px; }

@@ -32,11 +32,12 @@ pub view Help(on.close) {
         />
         "Put a letter beside each lamp"
       </label>
+      <TakingTheHelm/>
       <details>
         <summary>"Keys"</summary>
         <p>
           "A number names a type. Then the arrow keys turn the model, in larger steps with Shift, "
-          "and Enter brings the dawn."
+          "and Enter brings the dawn. At the helm, G, S or B chooses your action first."
         </p>
         <shortcuts.Sheet commands={commands.all}/>
       </details>
@@ -47,6 +48,37 @@ pub view Help(on.close) {
       <button class="primary" on.click={on.close()}>"Aye aye"</button>
     </div>
   </dialog.Dialog>
+}
+
+view TakingTheHelm() {
+  <div>
+    <h3>"Taking the helm"</h3>
+    <p>
+      "Choose “Under power” or “Under sail”, and each sighting is a meeting in open water, with "
+      "risk of collision. You still look north, and a plan of your boat, bow up, shows where the "
+      "lights lie. The first line that applies gives your action:"
+    </p>
+    <ol>
+      <li>"She's astern, overtaking: stand on (Rule 13)."</li>
+      <li>"No sidelight shows: give way. You're overtaking (Rule 13), or she's at anchor."</li>
+      <li>"She's trawling: give way (Rule 18)."</li>
+      <li>
+        "Power meets sail: power gives way, and sail stands on (Rule 18). "
+        "A pilot boat counts as power."
+      </li>
+      <li>
+        "Both under power: dead ahead, both turn to starboard (Rule 14). On your starboard bow, "
+        "give way. On your port bow, stand on (Rule 15)."
+      </li>
+      <li>
+        "Both under sail: give way with the wind to port, and stand on with it to starboard "
+        "(Rule 12). On your port bow her lights can't tell her tack."
+      </li>
+    </ol>
+    <p>
+      "Your action is marked apart from your reading. Narrow channels and traffic lanes are left out."
+    </p>
+  </div>
 }
 
 const faces: [(Str, Heading)] = [

@@ -88,6 +88,29 @@ test "in the smallest windows, a verdict that speaks of optional lamps is in sig
   expect not tab.overflows_horizontally(css("html"))
 }
 
+test "at the helm, in a window of any shape, she sees the lights, her action and the verdict" {
+  set_time_limit(240s)
+  (width, height) = each((340, 640), (390, 700), (568, 280), (844, 340), (1280, 800))
+  screen = BoundingBox { x: 0.0, y: 0.0, width: F64(width), height: F64(height) }
+  tab = open_tab("/")
+  tab.resize(width, height)
+  tab.click("Under sail")
+  if height == 800 { expect is_in_sight(tab, css(".choices"), screen) }
+  for key in ["5", "g", "tab", "tab", "tab"] { tab.press(key) }
+  expect tab.is_focused("Give way") and is_in_sight(tab, css(":focus"), screen)
+  expect tab.bounding_boxes(css(".sea .bulb")).all(bulb => bulb.overlaps(screen))
+  expect tab.bounding_boxes(css(".choices label")).all(label => label.height >= 44.0)
+  expect not tab.overflows_horizontally(css("html, .choices label, .segmented"))
+  tab.click("Bring the dawn")
+  wait(1s)
+  expect is_in_sight(tab, css("#verdict"), screen)
+  if height >= 640 { expect is_in_sight(tab, css("#action-mark h2"), screen) }
+  for shown in ["Logbook", "Drill"] {
+    tab.click(shown)
+    expect not tab.overflows_horizontally(css("html"))
+  }
+}
+
 test "the notice about a damaged logbook leaves the caption on the screen" {
   set_time_limit(120s)
   (width, height) = each((1280, 800), (768, 950), (667, 331), (340, 640))

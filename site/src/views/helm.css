@@ -50,7 +50,7 @@ label {
 }
 
 /* On a narrow screen, only the long label wraps. */
-label:not(:last-child) { white-space: nowrap; }
+label:not(:last-child) { flex-shrink: 0; }
 
 label:hover { background: var(--tile-hover); }
 
@@ -62,4 +62,5 @@ label:has(:checked) {
 input {
   flex: none;
   margin: 0;
+  scroll-margin-block: 16px;
 }

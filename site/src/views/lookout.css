@@ -29,6 +29,18 @@
 
 .hint { margin-block: -6px 16px; }
 
+/* The model gives up room to the choice of boat, and to the actions, so that a laptop shows all. */
+form { --card-width: clamp(240px, 149dvh - 790px, 52dvh); }
+
+@media (min-width: 761px) {
+  .at-the-helm {
+    --card-width: clamp(230px, 149dvh - 960px, 52dvh);
+    gap: 6px;
+  }
+
+  .at-the-helm .hint { margin-bottom: 8px; }
+}
+
 /* On a phone the button comes after the model, so that she doesn't answer without seeing it. */
 @media (max-width: 760px) {
   form .onward { position: static; }

@@ -61,7 +61,7 @@ view Bells() {
 view AnswerForm() {
   live needs_action = drill.meeting is not none and drill.action is none
 
-  <form class="console" on.submit={drill.call_dawn()}>
+  <form class="console" class.at-the-helm={drill.meeting is not none} on.submit={drill.call_dawn()}>
     <ModeChoice/>
     <VesselPicker legend="Name her type" chosen={drill.vessel} on.choose={drill.name(value)}/>
     <div>

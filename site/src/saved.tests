@@ -221,3 +221,18 @@ test "two tabs keep each other's actions, and clearing removes them but not the 
   expect all_stored(one)
     == ["{storage_key}={json.encode(Logbook {})}", `boat-lights.mode="under_sail"`]
 }
+
+test "a meeting is still owed two after 500 answers to its lights in another boat, or in none" {
+  (later, score) =
+    each((some(decision(:power, :sailboat, 90, :give_way)), "500 of 500"), (none, "0 of 0"))
+  var full = Logbook {}
+  for made in [some(decision(:sail, :sailboat, 90, :stand_on))] + List.filled(500, later) {
+    full.record(attempt(:sailboat, 90, :sailboat, 90))
+    full.record_action(made)
+  }
+
+  tab = open_with(json.encode(full))
+  tab.click("Logbook")
+  expect figures(tab) == ["500", "100%", "0", score] and notices(tab) == []
+  expect tab.texts(css(".meetings .owed")) == ["Take the right action 2 more times"]
+}

@@ -1,5 +1,8 @@
 import test_tabs { BoundingBox, BrowserTab, css, open_tab }
-import ../helpers { answer, expect_model, lights_in_the_dark, reload_after_missing, revealed }
+import ../helpers {
+  answer, expect_model, lights_in_the_dark, open_at_the_helm, situation, reload_after_missing,
+  revealed,
+}
 import ../rules/fleet { Vessel }
 import ../rules/helpers as rule_helpers { textbook_lights }
 import ../rules/sighting { Reading }
@@ -89,4 +92,23 @@ test "a lone white light looks just the same, whichever vessel it's on" {
       expect box.width.is_near(first.width, 0.1)
     }
   }
+}
+
+test "with the same wind, the night is the same for a motorboat's stern as for an anchored boat" {
+  set_time_limit(120s)
+  tab = open_at_the_helm("Under sail")
+  var unmet: List<Vessel> = [:motorboat, :anchored_boat]
+  var nights = Set<(Text, Int)>()
+  for _ in 0..100 {
+    reload_after_missing(tab, Reading { vessel: unmet.first() else break, heading: 20 })
+    if lights_in_the_dark(tab) != "a lone white light" { continue }
+    if not situation(tab).contains("port beam") { continue }
+    nights.add(all_but_the_lights(tab))
+    tab.click("Give way")
+    answer(tab, "Sailboat", 0)
+    met = revealed(tab).vessel
+    unmet.retain(it => it != met)
+  }
+
+  expect unmet == [] and nights.size == 1
 }

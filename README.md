@@ -5,8 +5,10 @@ A drill in reading other boats from their lights alone. It runs in the browser, 
 - **Drill.** You see colored dots in the dark. Name the vessel, drag the model to her heading, and
   bring the dawn, which reveals the hull and lists every reading that fits. A watch is eight
   sightings. The keys 1 to 8 name a type, and then the arrows turn the model and Enter answers.
+  Under power or sail, you also choose what to do about her, by the keys G, S and B if you like.
 - **Study the fleet.** Turn any of the eight vessels by day or night, and watch her arcs sweep past.
-- **Logbook.** See the types and angles that you confuse, and the patterns that will come back.
+- **Logbook.** See the types and angles that you confuse, and the patterns and meetings that will
+  come back.
 
 "How it works" has a switch that puts a letter beside each lamp, for anyone who can't tell red from
 green.
@@ -62,7 +64,8 @@ Where the brief was silent, these were decided:
 - **A missed pattern** stays open until it has been read right twice. While any is open, about two
   questions in three review the five newest: the pattern itself, the wrong answer with its usual
   lamps, or a vessel at the misjudged angle. The lights that were just revealed are passed over,
-  even after a reload, so straight after a lone miss it's nearer one question in two.
+  even after a reload, so straight after a lone miss it's nearer one question in two. Open meetings
+  take half of these reviews, as told below.
 - **The logbook** keeps the last 500 answers in the browser, and any older miss that's still open.
   Saved answers are marked by today's rules, so one that fits now is no longer a miss. If the
   browser can't save, she's told, and her answers last only until a reload, or until another tab
@@ -74,7 +77,7 @@ Where the brief was silent, these were decided:
   other than one or two readings, was never a miss, or repeats an earlier one's pattern. If nothing
   can be read, she starts an empty logbook. A notice says that some or all of it couldn't be read,
   each time that the page opens, until an answer has been saved. The damaged text is then set aside
-  in the browser, and "Clear the logbook" removes it.
+  in the browser, and "Clear the logbook" removes it. Actions and open meetings are rescued likewise.
 
 ## Taking the helm
 
@@ -113,6 +116,8 @@ Where the ticket was silent, these were decided:
 - **"Actions right"** counts those of the last 500 answers. The logbook leaves it out, with the list
   of meetings, while it has no action and no open meeting.
 - **Readings, actions and open meetings are saved apart,** so damage to one leaves the other two.
+- **A watch with a wrong action** isn't called clean, though its bells and its score of readings
+  stand.
 - **Clearing the logbook** keeps the choice of boat.
 
 ## What's proved
@@ -141,26 +146,39 @@ in app.stet. No claim says what's drawn, so each proof stops at the values that 
   the vessel and the answer are both under way, the angle is misjudged just when their sidelights
   differ. That the open misses stay in order is proved for one answer, and only tested for a whole
   logbook.
-- **Reading the logbook.** One that the page saved is read back with all of its answers. Of the
-  older misses that were read, each sound one's pattern stays open, whatever is beside it, and none
-  is made up. Finding the answers and misses in damaged text is only tested.
+- **Meetings and actions.** For every reading that fits a pattern, with either set of lamps, the
+  lights and the wind lie as told above, and the right action is the one that the six lines give for
+  that vessel and heading. Just that action is accepted. You're never told to stand on where a
+  second model of Rules 12 to 18, which knows both headings and her tack, has you keep clear. The
+  Rule and the reason that dawn gives are only tested.
+- **Open meetings.** A wrong action leaves two owed in its meeting and makes it the newest, and a
+  right one takes one off. No other answer changes what's owed there. Recording an action changes no
+  reading or miss. That an action leaves the count after 500 answers is only tested.
+- **Reading the logbook.** One that the page saved is read back with all of its answers, actions and
+  open meetings. Of the older misses and the meetings that were read, each sound one stays open,
+  whatever is beside it, and none is made up. Finding them in damaged text is only tested.
 - **Reviews.** Each question comes from one throw of some dice. While a miss is open, a throw asks
   a review unless its first die is a multiple of three, and the other dice choose among the five
   newest misses, and among the pattern, the lookalike and the angle. A review is within 20° of that
   miss or of its wrong answer. Unless it's about the angle, it has the same vessel and pattern too.
+  The meetings that are due are the five newest of the chosen boat. While there are any, they take
+  every other review, or all of them if no miss is open, and each repeats its meeting exactly.
   A throw is passed over only if it repeats the last lights, and those are asked again only if every
-  throw does. That the page throws fair dice, and passes the right misses and lights, is only tested.
+  throw does. That the page throws fair dice, and passes the right misses, boat and lights, is only
+  tested. So is how often the lights are astern, or the wind is to port.
 - **A watch** takes one answer to each question, marks it by the dots that it gave out, and ends
-  after eight. It doesn't give out the vessel until dawn, and the compiler stops a view from reading
+  after eight. It judges the action in the meeting that it gave out, and the reading whatever the
+  action. Either boat has the same lights in the same place. That dawn waits for an action is only
+  tested. A watch doesn't give out the vessel until dawn, and the compiler stops a view from reading
   her sooner, or answering a copy of the watch. A view could still work her out from the dots, or by
   comparing watches, so what the night shows is tested as well.
 - **The logbook's counts** of sightings and misses, in all, by type and by angle, and of the types
   that each vessel was taken for, are those of her saved answers. 100% means that she missed none.
-- **Saving.** Only the three functions in saved.stet write to storage. Whichever handler calls them,
+- **Saving.** Only the four functions in saved.stet write to storage. Whichever handler calls them,
   the one that clears the logbook comes only after a yes in a dialog, and the one that records is
   given only an answer that the watch has just taken. This rests on Stet's experimental model of a
   page. What those functions write is only tested: that every answer gets saved, that clearing
-  leaves no copy, and that the switch for letters leaves the logbook alone.
+  leaves no copy, and that the switch for letters and the choice of boat leave the logbook alone.
 
 ## What's checked as it runs
 
@@ -186,8 +204,10 @@ the compiler couldn't prove is checked when it's used.
   also samples the lamps at dawn, in the swatches and on the model.
 - **Over an evening of 64 questions:** the verdicts, the reasons for reviews, how often those come,
   the recaps and the list of misses, against a plain model.
+- **Over 48 questions in each boat:** the actions' marks, the reviews and the list of open meetings,
+  against a plain model. Also the plan in each of the four places, and a watch's count of actions.
 - **In ten shapes of window,** from a phone held sideways to a laptop: that the lights, the control
-  that has the focus and the verdict are in sight.
+  that has the focus and the verdict are in sight. At the helm, that's tried in five.
 - That each vessel's lamps get their letters, at sea, on the model and in a swatch.
 - That fresh questions reach every vessel on every heading.
 - The rest of what's drawn, said, saved or handled: the arcs and bands, the labels and reminders,
@@ -200,7 +220,7 @@ The vessels' looks and the dawn's colors were only looked at.
 
 | In site/src/ | |
 |-|-|
-| rules/ | Arcs, patterns, marking, the choice of questions and the logbook, with no vars or views |
+| rules/ | Arcs, patterns, meetings, marking, the choice of questions and the logbook, with no vars or views |
 | models/ | The vessels' 3D models, and the camera that flattens them into SVG polygons |
 | views/ | The screens and their parts, each beside its styles and page tests |
 | drill.stet, saved.stet, screens.stet | The page's state |
@@ -209,4 +229,5 @@ It uses Stet's look, tabs, dialog, shortcuts, icons and data table. It leaves ex
 reports pans and pinches, since the turntable needs only the spot under one pointer. It leaves
 tooltips too, since the chosen vessel's description is shown above the tiles, where a finger can
 get at it. The notice about a damaged logbook is the look's alert and not a toast, since one that
-stayed until it was read would cover the button that brings the dawn.
+stayed until it was read would cover the button that brings the dawn. The choice of boat is the
+look's segmented buttons, and the actions are plain radio buttons.

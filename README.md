@@ -6,6 +6,7 @@ A drill in reading other boats from their lights alone. It runs in the browser, 
   bring the dawn, which reveals the hull and lists every reading that fits. A watch is eight
   sightings. The keys 1 to 8 name a type, and then the arrows turn the model and Enter answers.
   Under power or sail, you also choose what to do about her, by the keys G, S and B if you like.
+  If you're stuck, "Hint" or the key H crosses out some types.
 - **Study the fleet.** Turn any of the eight vessels by day or night, and watch her arcs sweep past.
 - **Logbook.** See the types and angles that you confuse, and the patterns and meetings that will
   come back.
@@ -37,6 +38,9 @@ Without `--scripts`, nothing checks the colors in which the lamps are painted.
 10. Neither a meeting nor its right action depends on which of the fitting vessels or headings is
     out there.
 11. A wrong action never counts against a valid reading.
+12. A hint never crosses out the vessel's real type, or any other that fits the lights.
+13. A watch never gives more than two hints.
+14. Taking a hint changes no mark, and nothing in the logbook.
 
 Where the brief was silent, these were decided:
 
@@ -119,6 +123,24 @@ Where the ticket was silent, these were decided:
 - **A watch with a wrong action** isn't called clean, though its bells and its score of readings
   stand.
 - **Clearing the logbook** keeps the choice of boat.
+
+## Hints
+
+At night, in any boat, a hint crosses out four types at random. They can't be chosen until the next
+night, and if she had chosen one, she now has no type. Her heading and her action stay. A sighting
+takes one hint, and each new watch has two. They aren't saved, and only a watch's end counts them.
+
+**For the owner: a lone white light gets three crossed out, where the ticket says four.** Five types
+fit it. Crossing out a fourth would bar a valid reading, against rules 2 and 3, and would tell her
+something that the dots don't, against rule 5. So a hint picks only among the types that can't show
+the lights on any heading, with either set of lamps. Every other pattern leaves six or seven of
+those. A hint of three still counts as one of her two.
+
+Where the ticket was silent, these were decided:
+
+- **After a hint, the focus** goes to the model if she pressed H, as it does for the other keys. If
+  she used the button, which is then disabled, it goes to her tile, or else the first that's left.
+- **A watch with hints** can still be called clean.
 
 ## What's proved
 

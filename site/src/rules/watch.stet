@@ -1,4 +1,6 @@
 // A watch is a round of eight sightings, one for each bell.
+import ./fleet { Vessel }
+import ./hints
 import ./meetings { Boat, Chance, Meeting, meeting_of }
 import ./questions { Question }
 import ./sighting { Dot, Reading }
@@ -6,6 +8,7 @@ import ./steering { Action, Decision }
 import ./troubles { Attempt }
 
 pub const length = 8
+const hints_allowed = 2
 
 pub type Stage = night | dawn(Attempt) | over
 
@@ -22,6 +25,9 @@ pub type Watch {
   pub readonly stage: Stage,
   pub readonly attempts: List<Attempt>,
   pub readonly decisions: List<Decision?>,
+  // What a hint has crossed out in this sighting.
+  pub readonly crossed_out: List<Vessel>?,
+  pub readonly hints_used: Int,
 }
   claim @decisions.size == @attempts.size
   claim @attempts.size <= length
@@ -31,9 +37,17 @@ pub type Watch {
   claim if @stage is :dawn(attempt) {
     attempt.truth == @question.truth and @attempts.last() == attempt
   }
+  claim 0 <= @hints_used <= 2
+  // A hint never takes away the real type, or any other that she could rightly name.
+  claim if @crossed_out is some(types) {
+    not types.has(@question.truth.vessel)
+      and every vessel in types { hints.never_fits(vessel, @question.truth.pattern()) }
+  }
 
 pub fn Watch.new(question: Question) -> Watch {
-  Watch { question, stage: :night, attempts: [], decisions: [] }
+  claim result.hints_left() == 2 and result.can_hint()
+
+  Watch { question, stage: :night, attempts: [], decisions: [], crossed_out: none, hints_used: 0 }
 }
 
 pub fn Watch.dots(self) -> List<Dot> { @question.truth.dots() }
@@ -55,6 +69,33 @@ pub fn Watch.revealed(self) -> Question? {
   if @stage == :night { none } else { @question }
 }
 
+pub fn Watch.hints_left(self) -> Int { hints_allowed - @hints_used }
+
+pub fn Watch.can_hint(self) -> Bool {
+  claim result == (@stage == :night and @crossed_out is none and @hints_used < 2)
+
+  @stage == :night and @crossed_out is none and @hints_left() > 0
+}
+
+pub fn Watch.is_crossed_out(self, vessel: Vessel) -> Bool {
+  @crossed_out is some(types) and types.has(vessel)
+}
+
+pub fn Watch.take_hint(edit self, seed: u32) {
+  // It changes nothing else, so the question and the marks stay as they were.
+  claim if (old self).can_hint() {
+    identical(self, Watch { ..old self, crossed_out: @crossed_out, hints_used: @hints_used })
+      and @hints_used == old @hints_used + 1
+      and @crossed_out == hints.cross_out(sighting.pattern_of(@dots()), seed)
+  } else {
+    identical(self, old self)
+  }
+
+  if not @can_hint() { return }
+  @crossed_out = hints.cross_out(@question.truth.pattern(), seed)
+  @hints_used += 1
+}
+
 // Returns none if the hull has been revealed already, since each question is answered only once.
 pub fn Watch.answer(edit self, answer: Reading, helm: Helm? = none) -> Entry? {
   claim (result is none) == (old @stage != :night)
@@ -65,6 +106,8 @@ pub fn Watch.answer(edit self, answer: Reading, helm: Helm? = none) -> Entry? {
       and @stage == :dawn(entry.attempt)
     none => identical(self, old self)
   }
+
+  claim @hints_used == old @hints_used
 
   // Her action is judged in the meeting that she was shown.
   claim if result is some(entry) {
@@ -104,12 +147,15 @@ pub fn Watch.move_on(edit self, next: Question) {
   }
 
   claim if old @stage == :over { @stage == :night and @attempts.is_empty() }
-  claim if old @stage != :night and @stage == :night { @question == next }
+  claim if old @stage != :night and @stage == :night { @question == next and @crossed_out is none }
+
+  // Only a new watch gives her hints back.
+  claim @hints_used == if old @stage == :over { 0 } else { old @hints_used }
 
   match @stage {
     :night => {}
     :dawn(_) if @attempts.size == length => @stage = :over
-    :dawn(_) => self = Watch { ..self, question: next, stage: :night }
+    :dawn(_) => self = Watch { ..self, question: next, stage: :night, crossed_out: none }
     :over => self = Watch(next)
   }
 }
@@ -146,4 +192,27 @@ test "a watch ends after eight answers, however often each is given" {
   expect watch.stage == :over and watch.attempts.size == 8
   watch.move_on(question)
   expect watch.stage == :night and watch.bell() == 1
+}
+
+test "a sighting takes one hint and a watch two, however often she asks" {
+  question = Question {
+    truth: Reading { vessel: :trawler, heading: 120 },
+    chance: Chance { is_astern: false, wind: :port },
+  }
+
+  var watch = Watch(question)
+  for bell in 1..=8 {
+    expect watch.crossed_out is none
+    if bell >= 2 { watch.take_hint(1) }
+    first = copy watch.crossed_out
+    if bell >= 2 { watch.take_hint(2) }
+    expect watch.crossed_out == first and (first is not none) == (bell is 2 | 3)
+    _ = watch.answer(question.truth)
+    watch.take_hint(3)
+    expect watch.hints_used == min(bell - 1, 2)
+    watch.move_on(question)
+  }
+
+  watch.move_on(question)
+  expect watch.hints_left() == 2 and watch.can_hint()
 }

@@ -6,10 +6,11 @@ import ./rules/steering { Action }
 import ./screens
 import ./views/study
 
-pub type Command = choose(Vessel) | steer(Action) | help
+pub type Command = choose(Vessel) | steer(Action) | hint | help
 
 pub live all = Vessel.all.map(vessel => choosing(vessel))
   + [steering_by(:give_way, "g"), steering_by(:stand_on, "s"), steering_by(:both_turn, "b")]
+  + [shortcuts.Command { id: Command.hint, label: "Hint", keys: "h" }]
   + [shortcuts.Command { id: Command.help, label: "How it works", keys: "?" }]
 
 var listener = shortcuts.Listener()
@@ -26,6 +27,7 @@ pub fn press(event: KeyEvent) {
   match @listener.press(event, @all) {
     some(:choose(vessel)) => choose(vessel)
     some(:steer(action)) => steer(action)
+    some(:hint) => take_hint()
     some(:help) => screens.show_help(true)
     none => {}
   }
@@ -34,11 +36,18 @@ pub fn press(event: KeyEvent) {
 // The model gets the focus, so that the arrow keys and Enter finish the answer.
 fn choose(vessel: Vessel) {
   match screens.current {
-    :drill if drill.current.stage == :night => drill.name(vessel)
+    :drill if drill.current.stage == :night and not drill.current.is_crossed_out(vessel) =>
+      drill.name(vessel)
     :study => study.choose(vessel)
     else => return
   }
 
+  Window.focus("turntable")
+}
+
+fn take_hint() {
+  if screens.current != :drill or not drill.current.can_hint() { return }
+  drill.take_hint()
   Window.focus("turntable")
 }
 

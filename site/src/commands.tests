@@ -71,5 +71,5 @@ test "the help teaches the six lines in their order, and says what's left out" {
     "Both under sail",
   ]
   expect tab.has_text(css("dialog"), "Narrow channels and traffic lanes are left out.")
-  expect tab.count(css("dialog .shortcuts dt")) == 12
+  expect tab.count(css("dialog .shortcuts dt")) == 13
 }

@@ -25,9 +25,19 @@ pub var action: Action? = none
 
 pub live meeting = saved.mode.boat.map(boat => @current.meeting(boat))
 
-pub fn name(chosen: Vessel) { @vessel = chosen }
+pub fn name(chosen: Vessel) {
+  if not @current.is_crossed_out(chosen) { @vessel = chosen }
+}
+
 pub fn turn(chosen: Heading) { @heading = chosen }
 pub fn steer(chosen: Action) { @action = chosen }
+
+pub fn take_hint() {
+  claim never uses Storage.set
+
+  @current.take_hint(u32(Random.below(4_294_967_296)))
+  if @vessel is some(named) and @current.is_crossed_out(named) { @vessel = none }
+}
 
 pub fn call_dawn() {
   named = @vessel else return

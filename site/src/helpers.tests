@@ -11,6 +11,7 @@ import ./rules/steering { Action }
 import ./rules/troubles { Attempt }
 
 pub const model = css("#turntable")
+pub const hint = css(".hint")
 pub const storage_key = "boat-lights.logbook"
 
 pub fn open_with(stored: Str) -> BrowserTab {

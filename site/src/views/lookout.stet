@@ -1,6 +1,7 @@
 // The drill's screen.
 import icons { Icon }
 import ../drill
+import ../rules/fleet { Vessel }
 import ../rules/watch
 import ../words
 import ./debrief { Debrief }
@@ -63,10 +64,10 @@ view AnswerForm() {
 
   <form class="console" class.at-the-helm={drill.meeting is not none} on.submit={drill.call_dawn()}>
     <ModeChoice/>
-    <VesselPicker legend="Name her type" chosen={drill.vessel} on.choose={drill.name(value)}/>
+    <TypeChoice/>
     <div>
       <h2 class="prompt">"Turn the model to her heading"</h2>
-      <p class="hint muted">"Drag it round. Any reading that fits the lights counts."</p>
+      <p class="advice muted">"Drag it round. Any reading that fits the lights counts."</p>
       <Turntable
         vessel={drill.vessel}
         heading={drill.heading}
@@ -91,4 +92,38 @@ view AnswerForm() {
       </button>
     </div>
   </form>
+}
+
+view TypeChoice() {
+  live crossed_out = Vessel.all.filter(it => drill.current.is_crossed_out(it))
+
+  // The button is about to be disabled, so the focus moves on to the tiles.
+  fn take_hint() {
+    drill.take_hint()
+    Window.focus_match(if drill.vessel is none { ".tiles :enabled" } else { ".tiles :checked" }, 0)
+  }
+
+  <div class="type-choice">
+    <button
+      type="button"
+      class="hint"
+      aria-keyshortcuts="H"
+      disabled={not drill.current.can_hint()}
+      on.click={take_hint()}
+    >
+      "Hint ({drill.current.hints_left()} left)"
+    </button>
+    <VesselPicker
+      legend="Name her type"
+      chosen={drill.vessel}
+      crossed_out={@crossed_out}
+      on.choose={drill.name(value)}
+    />
+    // A screen reader passes over tiles that are disabled, so it's told of them here too.
+    <p class="sr-only" role="status">
+      if not @crossed_out.is_empty() {
+        "Crossed out: {@crossed_out.map(it => it.label).join(", ")}."
+      }
+    </p>
+  </div>
 }

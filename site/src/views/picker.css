@@ -45,7 +45,7 @@ label {
   transition: background 0.15s, border-color 0.15s;
 }
 
-label:hover { background: var(--tile-hover); }
+label:not(.crossed-out):hover { background: var(--tile-hover); }
 
 label:has(:checked) {
   border-color: var(--brass);
@@ -68,6 +68,18 @@ input {
   margin: 0;
   opacity: 0;
   cursor: pointer;
+}
+
+input:disabled { cursor: not-allowed; }
+
+.crossed-out {
+  color: var(--muted-foreground);
+  text-decoration: line-through;
+}
+
+.crossed-out svg {
+  filter: grayscale(1);
+  opacity: 0.25;
 }
 
 svg {

@@ -3,8 +3,13 @@ import ../models/shipyard
 import ../rules/fleet { Vessel }
 import ./model_view { Shapes }
 
-// A tile for each vessel, of which one can be chosen.
-pub view VesselPicker(legend: Str, chosen: Vessel?, on.choose: Vessel) {
+// A tile for each vessel, of which one can be chosen, unless it's crossed out.
+pub view VesselPicker(
+  legend: Str,
+  chosen: Vessel?,
+  crossed_out: List<Vessel> = [],
+  on.choose: Vessel,
+) {
   <fieldset>
     <legend>
       {legend}
@@ -12,15 +17,18 @@ pub view VesselPicker(legend: Str, chosen: Vessel?, on.choose: Vessel) {
     </legend>
     <div class="tiles">
       for vessel in Vessel.all {
-        <label>
+        is_crossed_out = crossed_out.has(vessel)
+        <label class.crossed-out={is_crossed_out}>
           <input
             type="radio"
             name="vessel"
             checked={chosen == vessel}
+            disabled={is_crossed_out}
             on.change={on.choose(vessel)}
           />
           <Portrait vessel={vessel}/>
           {vessel.label}
+          if is_crossed_out { <span class="sr-only">"(crossed out)"</span> }
         </label>
       }
     </div>

@@ -73,3 +73,9 @@ test "the help teaches the six lines in their order, and says what's left out" {
   expect tab.has_text(css("dialog"), "Narrow channels and traffic lanes are left out.")
   expect tab.count(css("dialog .shortcuts dt")) == 13
 }
+
+test "the help tells of the hint and its key" {
+  tab = open_tab("/")
+  tab.press("?")
+  expect tab.has_text(css("dialog"), "“Hint”, or the key H, crosses out four types")
+}

@@ -23,6 +23,10 @@ pub view Help(on.close) {
         "Name her type, turn the model, and bring the dawn. Any type and heading that would show "
         "the same pattern is right. What you miss comes back, along with its lookalikes."
       </p>
+      <p>
+        "Stuck? “Hint”, or the key H, crosses out four types that don't fit the lights. For a lone "
+        "white light there are only three. A sighting takes one hint, and a watch takes two."
+      </p>
       <label class="toggle">
         <input
           type="checkbox"

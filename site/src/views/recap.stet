@@ -7,7 +7,7 @@ import ../words
 import ./helm { ModeChoice }
 import ./sea { Sea }
 
-pub view Recap(attempts: List<Attempt>, decisions: List<Decision?>) {
+pub view Recap(attempts: List<Attempt>, decisions: List<Decision?>, hints_used: Int) {
   live misses = attempts.count(attempt => not attempt.is_right())
   live actions = tallies.of_actions(decisions.filter_map(it => it))
 
@@ -17,6 +17,7 @@ pub view Recap(attempts: List<Attempt>, decisions: List<Decision?>) {
       if @actions.seen > 0 {
         <p class="action-score">"{words.score(@actions)} actions right"</p>
       }
+      if hints_used > 0 { <p>"{hints_used.with_noun("hint", "hints")} used"</p> }
       if @misses > 0 {
         <p class="muted">
           "A pattern that you missed keeps coming back until you've read it right twice."

@@ -1,5 +1,5 @@
-import test_tabs { css, open_tab }
-import ../helpers { answer, answer_rightly, go_on, right_action, situation, wrong_action }
+import test_tabs { BrowserTab, css, open_tab }
+import ../helpers { answer, answer_rightly, go_on, hint, right_action, situation, wrong_action }
 
 with test_tabs
 
@@ -52,4 +52,30 @@ test "a watch counts its actions out of those that were asked, and shows the wro
   ]
   expect tab.texts(css("li:nth-child(6) .wrong-action")) == expected
   expect tab.count(css(".wrong-action")) == 2
+}
+
+// Reads all eight right, and gives the lines at the watch's end.
+fn stand_watch(tab: BrowserTab, hinted_bells: [Int]) -> List<Text> {
+  for bell in 1..=8 {
+    left = 2 - hinted_bells.count(it => it < bell)
+    expect tab.texts(hint) == ["Hint ({left} left)"] and tab.is_disabled(hint) == (left == 0)
+    if hinted_bells.has(bell) or left == 0 { tab.press("h") }
+    expect (tab.count(css(".crossed-out")) > 0) == hinted_bells.has(bell)
+    answer_rightly(tab)
+    go_on(tab)
+  }
+
+  tab.press("h")
+  lines = tab.texts(css("#score > *"))
+  go_on(tab)
+  lines
+}
+
+test "each watch has just two hints, and its end counts those that she took" {
+  set_time_limit(120s)
+  tab = open_tab("/")
+  (score, clean) = ("Eight bells: 8 of 8 read right", "A clean watch. Nothing got past you.")
+  expect stand_watch(tab, [2, 5]) == [score, "2 hints used", clean]
+  expect stand_watch(tab, []) == [score, clean]
+  expect stand_watch(tab, [8]) == [score, "1 hint used", clean]
 }

@@ -1,5 +1,5 @@
-import test_tabs { BoundingBox, BrowserTab, css, open_tab, wait }
-import ./helpers { answer, go_on, open_with, verdict }
+import test_tabs { BoundingBox, BrowserTab, css, open_blank_tab, open_tab, wait }
+import ./helpers { answer, go_on, hint, model, open_meeting, open_with, verdict }
 
 with test_tabs
 
@@ -109,6 +109,43 @@ test "at the helm, in a window of any shape, she sees the lights, her action and
     tab.click(shown)
     expect not tab.overflows_horizontally(css("html"))
   }
+}
+
+test "on a laptop, the night's controls are all in sight without scrolling" {
+  set_time_limit(240s)
+  screen = BoundingBox { x: 0.0, y: 0.0, width: 1366.0, height: 680.0 }
+
+  // Lights on the starboard bow take the most words, and a motorboat has the longest description.
+  tab = open_meeting(each("Under power", "Under sail"), :motorboat, 240)
+  tab.resize(1366, 680)
+  for key in ["3", "h"] {
+    tab.press(key)
+    for part in [".segmented", ".hint", ".tiles", ".helm", ".plan", "#situation", ".choices"] {
+      expect is_in_sight(tab, css(part), screen)
+    }
+
+    button = tab.bounding_box(css(".onward .primary"))
+    expect is_in_sight(tab, model, screen) and button.y + button.height <= screen.height
+    expect tab.bounding_box(css(".masthead")).y == 0.0
+    expect not tab.overflows_horizontally(css("html, legend small"))
+    expect not tab.bounding_box(hint).overlaps(tab.bounding_box(css("legend small")))
+  }
+}
+
+test "on a phone, the hint is big enough for a finger, and she sees what it crosses out" {
+  set_time_limit(120s)
+  (width, height) = each((340, 640), (390, 700), (667, 331))
+  screen = BoundingBox { x: 0.0, y: 0.0, width: F64(width), height: F64(height) }
+  tab = open_blank_tab()
+  tab.add_touch_screen()
+  tab.visit("/")
+  tab.resize(width, height)
+  for control in ["Under sail", "Motorboat"] { tab.tap(control) }
+  expect is_in_sight(tab, hint, screen) and tab.bounding_box(hint).height >= 44.0
+  expect not tab.bounding_box(hint).overlaps(tab.bounding_box(css("legend small")))
+  expect not tab.overflows_horizontally(css("html, legend small, .hint"))
+  tab.tap(hint)
+  expect tab.count(css(".crossed-out")) == 4 and is_in_sight(tab, css(".tiles"), screen)
 }
 
 test "the notice about a damaged logbook leaves the caption on the screen" {

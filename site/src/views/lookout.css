@@ -29,12 +29,13 @@
 
 .advice { margin-block: -6px 16px; }
 
-/* The hint shares the legend's line, so that it's beside the tiles and takes little room. */
-.type-choice {
+form {
   --hint-width: 104px;
   --hint-height: 30px;
-  position: relative;
 }
+
+/* The hint shares the legend's line, so that it's beside the tiles and takes little room. */
+.type-choice { position: relative; }
 
 .hint {
   position: absolute;
@@ -62,7 +63,7 @@
 
 /* A finger needs a taller button, and then the chosen type's description fits under the legend. */
 @media (max-width: 1299px), (pointer: coarse) {
-  .type-choice { --hint-height: 44px; }
+  form { --hint-height: 44px; }
 
   .console .type-choice :global(legend) {
     flex-direction: column;
@@ -76,12 +77,39 @@
 form { --card-width: clamp(240px, 149dvh - 790px, 52dvh); }
 
 @media (min-width: 761px) {
+  /* In a short window, the portraits give up the room that the hint takes. */
+  form { --portrait-height: clamp(48px, (100dvh - 510px - var(--hint-height)) / 2, 76px); }
+
   .at-the-helm {
     --card-width: clamp(230px, 149dvh - 960px, 52dvh);
     gap: 6px;
   }
 
   .at-the-helm .advice { margin-bottom: 8px; }
+}
+
+/* In a laptop's window, the words go beside the model and the portraits shrink, so that the
+   actions are clear of the big button. */
+@media (min-width: 761px) and (max-height: 859px) {
+  .at-the-helm {
+    --card-width: clamp(220px, 74dvh - 300px, 250px);
+    --portrait-height: clamp(
+      36px,
+      (100dvh - 568px - var(--hint-height) - var(--notice-room, 0px)) / 2,
+      76px
+    );
+  }
+
+  .at-the-helm .heading-choice {
+    display: grid;
+    grid-template-columns: minmax(0, 1fr) var(--card-width);
+    align-items: center;
+    column-gap: 10px;
+  }
+
+  .at-the-helm .heading-choice :global(.turntable) { display: contents; }
+
+  .at-the-helm .heading-choice :global(.helm) { grid-column: 1 / -1; }
 }
 
 /* On a phone the button comes after the model, so that she doesn't answer without seeing it. */

@@ -65,9 +65,11 @@ view AnswerForm() {
   <form class="console" class.at-the-helm={drill.meeting is not none} on.submit={drill.call_dawn()}>
     <ModeChoice/>
     <TypeChoice/>
-    <div>
-      <h2 class="prompt">"Turn the model to her heading"</h2>
-      <p class="advice muted">"Drag it round. Any reading that fits the lights counts."</p>
+    <div class="heading-choice">
+      <div>
+        <h2 class="prompt">"Turn the model to her heading"</h2>
+        <p class="advice muted">"Drag it round. Any reading that fits the lights counts."</p>
+      </div>
       <Turntable
         vessel={drill.vessel}
         heading={drill.heading}

@@ -70,7 +70,7 @@ input {
   cursor: pointer;
 }
 
-input:disabled { cursor: not-allowed; }
+.crossed-out, input:disabled { cursor: not-allowed; }
 
 .crossed-out {
   color: var(--muted-foreground);
@@ -84,6 +84,6 @@ input:disabled { cursor: not-allowed; }
 
 svg {
   width: 100%;
-  max-height: 76px;
+  max-height: var(--portrait-height, 76px);
   background: linear-gradient(#2e3d6e, #8b8fb8 88%, #3d5080 88%);
 }

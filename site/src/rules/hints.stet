@@ -17,9 +17,15 @@ pub fn cross_out(seen: Pattern, seed: u32) -> List<Vessel> {
 
   claim result.size == min(4, Vessel.all.count(vessel => never_fits(vessel, seen)))
 
-  misfits = Vessel.all.filter(vessel => marking.fitting_headings(vessel, seen).is_empty())
+  misfits = Vessel.all.filter(vessel => is_misfit(vessel, seen))
   var rng = random.new(seed)
   rng.sample(misfits, most_crossed_out)
+}
+
+fn is_misfit(vessel: Vessel, seen: Pattern) -> Bool {
+  claim result == never_fits(vessel, seen)
+
+  marking.fitting_headings(vessel, seen).is_empty()
 }
 
 pub spec fn never_fits(vessel: Vessel, seen: Pattern) -> Bool {

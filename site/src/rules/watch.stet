@@ -107,7 +107,7 @@ pub fn Watch.answer(edit self, answer: Reading, helm: Helm? = none) -> Entry? {
     none => identical(self, old self)
   }
 
-  claim @hints_used == old @hints_used
+  claim @hints_used == old @hints_used and @crossed_out == old @crossed_out
 
   // Her action is judged in the meeting that she was shown.
   claim if result is some(entry) {

@@ -141,6 +141,8 @@ Where the ticket was silent, these were decided:
 - **After a hint, the focus** goes to the model if she pressed H, as it does for the other keys. If
   she used the button, which is then disabled, it goes to her tile, or else the first that's left.
 - **A watch with hints** can still be called clean.
+- **In a short, wide window,** the tiles' portraits shrink. At the helm, the words about the model
+  also go beside it, to make room for the actions.
 
 ## What's proved
 
@@ -194,6 +196,13 @@ in app.stet. No claim says what's drawn, so each proof stops at the values that 
   tested. A watch doesn't give out the vessel until dawn, and the compiler stops a view from reading
   her sooner, or answering a copy of the watch. A view could still work her out from the dots, or by
   comparing watches, so what the night shows is tested as well.
+- **Hints.** A hint crosses out four different types, or all that don't fit the lights if those are
+  fewer. It never crosses out the real type, or one that fits on any heading with either set of
+  lamps, and it's chosen from the pattern and a seed alone. A watch gives one whenever it's night,
+  the sighting has had none and fewer than two are used, and at no other time. The next night has
+  nothing crossed out, and only a new watch gives hints back. Taking one changes nothing else in the
+  watch, and writes nothing to storage. That the choice is random, that a crossed-out tile can't be
+  chosen, and what becomes of her half-made answer are only tested.
 - **The logbook's counts** of sightings and misses, in all, by type and by angle, and of the types
   that each vessel was taken for, are those of her saved answers. 100% means that she missed none.
 - **Saving.** Only the four functions in saved.stet write to storage. Whichever handler calls them,
@@ -213,7 +222,7 @@ the compiler couldn't prove is checked when it's used.
 - **In all 576 views:** with either set of lamps, the words for the pattern, against a table that
   was written by hand, and that no two dots merge. Also that the models are projected just as the
   dots are; the readings that are listed at dawn, and which of them need the second set; and the
-  lesson that follows a wrong heading.
+  lesson that follows a wrong heading. That only a lone white light gets a hint of three.
 - **Damaged logbooks:** random answers spoiled in eight ways, and one logbook with a wrong character
   at every place, or cut short at every place. The sound parts are kept, and the loss is noticed.
   Page tests read the notice.
@@ -229,7 +238,9 @@ the compiler couldn't prove is checked when it's used.
 - **Over 48 questions in each boat:** the actions' marks, the reviews and the list of open meetings,
   against a plain model. Also the plan in each of the four places, and a watch's count of actions.
 - **In ten shapes of window,** from a phone held sideways to a laptop: that the lights, the control
-  that has the focus and the verdict are in sight. At the helm, that's tried in five.
+  that has the focus and the verdict are in sight. At the helm, that's tried in five. At 1366×680,
+  all of the night's controls are in sight without scrolling, unless the notice about a damaged
+  logbook is showing. The hint is tried by touch in three shapes of phone.
 - That each vessel's lamps get their letters, at sea, on the model and in a swatch.
 - That fresh questions reach every vessel on every heading.
 - The rest of what's drawn, said, saved or handled: the arcs and bands, the labels and reminders,
@@ -242,7 +253,7 @@ The vessels' looks and the dawn's colors were only looked at.
 
 | In site/src/ | |
 |-|-|
-| rules/ | Arcs, patterns, meetings, marking, the choice of questions and the logbook, with no vars or views |
+| rules/ | Arcs, patterns, meetings, marking, hints, the choice of questions and the logbook, with no vars or views |
 | models/ | The vessels' 3D models, and the camera that flattens them into SVG polygons |
 | views/ | The screens and their parts, each beside its styles and page tests |
 | drill.stet, saved.stet, screens.stet | The page's state |

@@ -13,7 +13,11 @@ import ./turntable { Turntable }
 
 pub view Lookout() {
   if drill.current.stage == :over {
-    <Recap attempts={drill.current.attempts} decisions={drill.current.decisions} hints_used={drill.current.hints_used}/>
+    <Recap
+      attempts={drill.current.attempts}
+      decisions={drill.current.decisions}
+      hints_used={drill.current.hints_used}
+    />
   } else {
     <div class="bridge">
       <Porthole/>

@@ -147,69 +147,68 @@ Where the ticket was silent, these were decided:
 ## What's proved
 
 These hold for every input. The claims are in site/src/rules/, and those about the whole page are
-in app.stet. No claim says what's drawn, so each proof stops at the values that the views are given.
+in app.stet.
 
-- **The lights.** The dots of a sighting are just those lamps whose arcs hold the viewer, and the
-  arcs are those of Rule 21. Both sidelights mean that she's coming straight at you, green alone
-  that she's pointing to your right, and red alone to your left. On every heading, each vessel's
-  colors from the top down are those of a table that was written from the Rules, and only her two
-  sidelights are ever read as side by side. A second set of lamps makes just the patterns of the
-  vessel that it imitates. Where the dots go from left to right is only tested.
-- **Marking.** A pattern is read from the dots as it's defined above, and an answer is accepted if
-  and only if it makes the same one, with its usual lamps or one of the four second sets. So an
-  answer that would draw the same dots is always accepted, any lone white light is as good as
-  another, and one that would show other colors with both sets is refused. With a sidelight in
-  sight, an accepted answer is the right type or one that may be lit like it, and never crosses the
-  wrong way. The type is called wrong only if it fits on no heading with either set.
-- **The lamps chosen for her answer** are the second set just when nothing else lets her type make
-  the pattern. With them, her answer shows what she saw if and only if it was accepted. Dawn's list
-  of readings is only tested, though for every pattern and every reading.
-- **Misses.** A miss leaves two right readings owed on its pattern, and each takes one off. No other
-  answer changes what's owed, even when it pushes an old one out of a full logbook. An accepted
-  answer is never counted as a miss or a misjudged angle, and never opens a pattern to review. If
-  the vessel and the answer are both under way, the angle is misjudged just when their sidelights
-  differ. That the open misses stay in order is proved for one answer, and only tested for a whole
-  logbook.
-- **Meetings and actions.** For every reading that fits a pattern, with either set of lamps, the
-  lights and the wind lie as told above, and the right action is the one that the six lines give for
-  that vessel and heading. Just that action is accepted. You're never told to stand on where a
-  second model of Rules 12 to 18, which knows both headings and her tack, has you keep clear. The
-  Rule and the reason that dawn gives are only tested.
-- **Open meetings.** A wrong action leaves two owed in its meeting and makes it the newest, and a
-  right one takes one off. No other answer changes what's owed there. Recording an action changes no
-  reading or miss. That an action leaves the count after 500 answers is only tested.
-- **Reading the logbook.** One that the page saved is read back with all of its answers, actions and
-  open meetings. Of the older misses and the meetings that were read, each sound one stays open,
-  whatever is beside it, and none is made up. Finding them in damaged text is only tested.
-- **Reviews.** Each question comes from one throw of some dice. While a miss is open, a throw asks
-  a review unless its first die is a multiple of three, and the other dice choose among the five
-  newest misses, and among the pattern, the lookalike and the angle. A review is within 20° of that
-  miss or of its wrong answer. Unless it's about the angle, it has the same vessel and pattern too.
-  The meetings that are due are the five newest of the chosen boat. While there are any, they take
-  every other review, or all of them if no miss is open, and each repeats its meeting exactly.
-  A throw is passed over only if it repeats the last lights, and those are asked again only if every
-  throw does. That the page throws fair dice, and passes the right misses, boat and lights, is only
-  tested. So is how often the lights are astern, or the wind is to port.
-- **A watch** takes one answer to each question, marks it by the dots that it gave out, and ends
-  after eight. It judges the action in the meeting that it gave out, and the reading whatever the
-  action. Either boat has the same lights in the same place. That dawn waits for an action is only
-  tested. A watch doesn't give out the vessel until dawn, and the compiler stops a view from reading
-  her sooner, or answering a copy of the watch. A view could still work her out from the dots, or by
-  comparing watches, so what the night shows is tested as well.
-- **Hints.** A hint crosses out four different types, or all that don't fit the lights if those are
-  fewer. It never crosses out the real type, or one that fits on any heading with either set of
-  lamps, and it's chosen from the pattern and a seed alone. A watch gives one whenever it's night,
-  the sighting has had none and fewer than two are used, and at no other time. The next night has
-  nothing crossed out, and only a new watch gives hints back. Taking one changes nothing else in the
-  watch, and writes nothing to storage. That the choice is random, that a crossed-out tile can't be
-  chosen, and what becomes of her half-made answer are only tested.
-- **The logbook's counts** of sightings and misses, in all, by type and by angle, and of the types
-  that each vessel was taken for, are those of her saved answers. 100% means that she missed none.
-- **Saving.** Only the four functions in saved.stet write to storage. Whichever handler calls them,
-  the one that clears the logbook comes only after a yes in a dialog, and the one that records is
-  given only an answer that the watch has just taken. This rests on Stet's experimental model of a
-  page. What those functions write is only tested: that every answer gets saved, that clearing
-  leaves no copy, and that the switch for letters and the choice of boat leave the logbook alone.
+Apart from "Saving", they're about the rules' code, and not the page that uses it. So it's only
+tested that the page hands the rules the type, heading, action and boat that she chose, and that it
+draws and says what they answer.
+
+- **The lights.** A lamp is among the dots just when the viewer is within its arc, and the arcs are
+  those of Rule 21. Both sidelights mean that the vessel is coming straight at you, green alone that
+  she's pointing to your right, and red alone to your left. On every heading, her colors from the
+  top down match a table that was written from the Rules, and only her two sidelights are ever side
+  by side. With her second set of lamps, she makes the same patterns as the vessel that usually
+  carries them. Where the dots go from left to right is only tested, and that includes which side
+  the higher anchor light is on.
+- **Marking.** An answer is accepted just when it makes the pattern that she saw, with its usual
+  lamps or its second set. So one that would draw the same dots is always accepted, any lone white
+  light is as good as another, and one that would show other colors with both sets is refused. With
+  a sidelight in sight, an accepted answer is the right type or one that may be lit like it, and
+  never crosses the wrong way. "Not that type" means that it fits on no heading with either set.
+- **Her answer at dawn** is given the second set of lamps just when her type needs it to make the
+  pattern. It then shows what she saw just when it was accepted. Dawn's list of readings is only
+  tested, though for every pattern and every reading.
+- **Meetings and actions.** Whichever fitting vessel and heading is out there, the lights and the
+  wind lie as told above, and the only action accepted is the one that the six lines give for her.
+  You're never told to stand on where Rules 12 to 18 have you keep clear, by a separate model of
+  them that knows both headings and her tack. The Rule and the reason that dawn gives are only
+  tested.
+- **Misses and open meetings.** A miss leaves two right readings owed on its pattern, and a wrong
+  action leaves two right actions owed in its meeting. Each right one takes one off. No other answer
+  changes what's owed, even when it pushes an old one out of a full logbook. An accepted reading is
+  never counted as a miss or a misjudged angle, whatever her action. If the vessel and the answer
+  are both under way, the angle is misjudged just when their sidelights differ. That the logbook
+  keeps the misses and the meetings in order of age is only tested.
+- **Reading the logbook.** One that the page saved is read back with its last 500 answers, its
+  actions and its open meetings. That misses older than those answers are read back too is only
+  tested, as is rescuing anything from damaged text. Among the older misses and the meetings that
+  are found, a damaged one never closes a sound one, and none is made up.
+- **Reviews.** Each question is chosen by dice. While a miss is open, or a meeting in her boat, two
+  throws in three ask a review. It's of one of the five newest misses or meetings, and half go to
+  each kind when there are both. A meeting comes back exactly. A miss comes back as the same vessel
+  and pattern, as her wrong answer, or as any vessel under way at the misjudged angle, each within
+  20°. The lights that were just revealed are passed over unless every throw gives them. That the
+  page throws fair dice is only tested, as is how often the lights are astern or the wind to port.
+- **A watch** takes one answer to each question, and ends after eight. It marks the reading by the
+  dots that it gave out, and the action by the meeting that it gave out. Changing boats keeps the
+  lights and where they lie. A watch doesn't give out the vessel until dawn, though a view could
+  work her out from the dots, so what the night shows is only tested. So is that dawn waits for an
+  action.
+- **Hints.** A hint picks four different types, or all that don't fit the lights if those are fewer.
+  It never picks the real type, or any other that fits, and it depends only on the pattern and on
+  chance. She can take one just when it's night, the sighting has had none and the watch has had
+  fewer than two. The next night has nothing crossed out, and only a new watch gives hints back.
+  Taking one changes no mark, and saves nothing. It's only tested that the pick is random, that the
+  tiles crossed out are the ones picked and can't be chosen, and what becomes of her half-made
+  answer.
+- **The logbook's counts** match her saved answers: sightings and misses, in all, by type and by
+  angle, the types that each vessel was taken for, and right actions. 100% means that she missed
+  none. Other percentages are only tested, as is dropping an action from the count after 500 answers.
+- **Saving.** The page writes to storage only to record an answer, to clear the logbook, or to keep
+  the switch for letters or the choice of boat. It records only an answer that the watch has just
+  taken, and clears only after a yes in a dialog. This rests on Stet's experimental model of a page.
+  What's written is only tested: that every answer gets saved once, that clearing leaves no copy,
+  and that the two settings leave the logbook alone.
 
 ## What's checked as it runs
 

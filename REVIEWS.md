@@ -36,3 +36,68 @@ All of it was on the built site in Chromium, with real key, mouse and touch even
 Two gaps that you've already accepted behave as README.md says. "Trawler" on 300° is "Well read" for
 one on 065°, since the sternlight's side isn't judged. "Motorboat" on 120° is refused for a lone
 white light, though the Rules let the smallest boats show just that.
+
+## 2027-01-09, a second look at the same code (86cdc06)
+
+**Two bugs were found.** All of this was on the built site in Chromium, with phones and zoom
+emulated by the window's size and pixel ratio.
+
+### Bug 1: after one failed save, a tab can stop saving, and lose her later answers unannounced
+
+This is rare, since it needs full storage and a second tab.
+
+**Input.**
+
+1. Open the page in tab A, with one answer in the logbook. Fill the site's `localStorage` with
+   another key.
+2. Answer a sighting. It says "Your changes couldn't be saved on this device." Dismiss that.
+3. Remove the filler. Open the page in tab B, answer one sighting, which is saved, and close B.
+4. Answer six more in A, open its logbook, and then reload.
+
+**The right answer** is at least 8 sightings after the reload: the first, B's and the six. README.md
+gives up only the answers made while the browser can't save, and says that she's told. The six were
+made with storage almost empty.
+
+**What it did.** None of the six was saved, and no new notice came. A's logbook counted them as
+usual, but never showed B's answer. After the reload it had 2 sightings, and her misses among the six
+were gone. If B only frees the room, and saves nothing, A saves everything at its next answer.
+
+It also happens if B makes the room by "Clear the logbook". A then goes on showing the 30 answers
+that were cleared, and saves none of her new ones.
+
+### Bug 2: in a small window that's wider than it's tall, the lights can't be seen
+
+**Input.** Open the page at 360×320, about what a phone gives it in a split screen. Or open it at
+342×170 or 320×256, about what a laptop or a 1280×1024 monitor gives it at 400% zoom.
+
+**The right answer** is the first night's three lamps, white over white over green. SPEC.md has her
+answer from the dots, and the ticket asks that the drill stay easy to use on a phone.
+
+**What it did.** The sea is a strip 8 px wide on the phone, and 2 px wide when zoomed. No lamp can
+be made out, and a screenshot has no green pixel in it. The tiles and the button still work, so her
+guess is marked as a miss. The hull at dawn and the sea in "Study the fleet" are lost too. On larger
+phones, at 393×340 and 412×380, the lamps are specks under 1 px across. At 360×360 all is well.
+
+### What else was tried, and was right
+
+- **Which questions come next:** 600 from three known logbooks, with seven misses, recent or carried
+  from older answers, and seven meetings in two boats. Reviews kept to the five newest, their
+  lookalikes and angles, and the chosen boat, in about the shares that README.md gives.
+- **Logbooks written by three earlier builds** (75c32aa, cc45cbf and b91e943) opened whole.
+- **Coming back to a tab,** by the Back button or after it was frozen, while another had answered.
+- **Storage:** a damaged logbook in full storage, damage twice over, and damaged settings.
+- **Keys and pointers:** the Tab order, arrows past crossed-out tiles, Enter held on "Hint", the
+  number pad and AZERTY digits, keys behind the dialog that clears, and drags that end off the card.
+  A second tap on "Next sighting" or "Clear the logbook" spent no hint and cleared nothing.
+- **"Study the fleet":** its list of lamps in all 576 views, against Rule 21. Also the letters on a
+  small phone, the names given to a screen reader, and some two dozen sizes of window.
+
+### For the owner to decide
+
+1. **While storage stays full, she's told only once.** After she dismisses the notice, each later
+   answer is counted in the logbook with no warning, and is gone at a reload.
+2. **In a high-contrast theme, the chosen tile looks like the others.** The model and the words above
+   the tiles still say which it is. With a light theme, the bells are black on the black sea.
+
+A gap that README.md names behaves as it says. With one digit changed in storage, a right answer of
+130° became a miss of 230°, with no notice.

@@ -1,5 +1,5 @@
 import test_tabs { BoundingBox, BrowserTab, css, open_blank_tab, open_tab, wait }
-import ./helpers { answer, go_on, hint, model, open_meeting, open_with, verdict }
+import ./helpers { answer, go_on, heading_shown, hint, model, open_meeting, open_with, verdict }
 
 with test_tabs
 
@@ -74,6 +74,52 @@ test "in a window of any shape, she sees the lights, the control that she's on, 
   wait(1s)
   expect is_in_sight(tab, css("#verdict"), screen)
   expect not tab.overflows_horizontally(css("html"))
+}
+
+// She may have to scroll down to the sea, but then its lamps and any hull are all in sight.
+fn expect_the_sea(tab: BrowserTab, width: Int, height: Int, lamps: Int) {
+  parts = css(".sea :is(.bulb, .hull)")
+  lowest = tab.bounding_boxes(parts).map(it => it.y + it.height).max() else panic("no lamps")
+  if lowest > F64(height) {
+    tab.scroll_by(css(".masthead"), 0.0, (lowest - F64(height)).ceil())
+  }
+
+  for box in tab.bounding_boxes(parts) {
+    expect box.width >= 3.0 and 0.0 <= box.x and box.x + box.width <= F64(width)
+    expect 0.0 <= box.y and box.y + box.height <= F64(height)
+    expect not tab.bounding_boxes(css(".window-top, .caption")).any(it => it.overlaps(box))
+  }
+
+  expect tab.count(css(".sea .bulb")) == lamps and not tab.overflows_horizontally(css("html"))
+}
+
+test "in a small, wide window, she sees the lights, answers by pointer alone, and sees the hull" {
+  set_time_limit(240s)
+  (width, height) = each(
+    (320, 170),
+    (342, 170),
+    (320, 256),
+    (360, 320),
+    (393, 340),
+    (412, 380),
+    (480, 320),
+    (683, 170),
+  )
+  tab = open_tab("/")
+  tab.resize(width, height)
+  expect_the_sea(tab, width, height, 3)
+  tab.click("Ship")
+  tab.click("Turn to port")
+  scale = tab.bounding_box(model).width / 400.0
+  tab.point_at(model, 315.0 * scale, 185.0 * scale)
+  tab.click(model)
+  expect heading_shown(tab) == "130°"
+  tab.click("Bring the dawn")
+  wait(3s)
+  expect verdict(tab) == "Well read" and tab.is_visible(css(".sea .hull"))
+  expect_the_sea(tab, width, height, 3)
+  tab.click("Study the fleet")
+  expect_the_sea(tab, width, height, 2)
 }
 
 test "in the smallest windows, a verdict that speaks of optional lamps is in sight too" {

@@ -64,15 +64,28 @@ async function openPage(chromium, url) {
     return reply.result.value;
   }
 
-  const screen = { width: 1200, height: 900, deviceScaleFactor: 1, mobile: false };
-  await send("Emulation.setDeviceMetricsOverride", screen);
-  await send("Page.navigate", { url });
+  const resize = (width, height) =>
+    send("Emulation.setDeviceMetricsOverride", { width, height, deviceScaleFactor: 1, mobile: false });
 
-  // A call that's made while the blank page is being replaced can fail.
-  const isDrawn = () => document.readyState === "complete" && !!document.querySelector("main");
-  while (!(await run(isDrawn).catch(() => false)));
+  async function load() {
+    await run(() => (window.isLeaving = true));
+    await send("Page.navigate", { url });
+
+    // A call that's made while the last page is being replaced can fail.
+    const isDrawn = () =>
+      !window.isLeaving && document.readyState === "complete" && !!document.querySelector("main");
+    while (!(await run(isDrawn).catch(() => false)));
+  }
+
+  await resize(1200, 900);
+  await load();
   return {
     run,
+    resize,
+    async reloadWith(logbook) {
+      await run((text) => localStorage.setItem("boat-lights.logbook", text), logbook);
+      await load();
+    },
     screenshot: async () => (await send("Page.captureScreenshot")).data,
     click: (label) =>
       run((text) => {

@@ -103,27 +103,36 @@
   padding: 0 20px 20px;
 }
 
+/* The sea has a row to itself, so that no words lie over a lamp. A lamp is 3 px across when that
+   row is 192 by 96 px, so every layout has to leave it more. */
 .window {
   position: sticky;
   top: 12px;
-  height: calc(100dvh - 76px - var(--notice-room, 0px));
+  display: grid;
+  grid-template: auto minmax(100px, 1fr) auto / minmax(0, 1fr);
+  align-self: start;
+  min-height: calc(100dvh - 76px - var(--notice-room, 0px));
   overflow: hidden;
   border: 1px solid var(--line);
   border-radius: 16px;
+  background: var(--night);
 }
 
+.window .sea { grid-area: 2 / 1 / 3 / 2; }
+
 .window-top {
-  position: absolute;
-  inset: 14px 18px auto;
+  position: relative;
   display: flex;
+  flex-wrap: wrap;
   align-items: center;
   justify-content: space-between;
-  gap: 12px;
+  gap: 2px 12px;
+  margin: 14px 18px 0;
 }
 
 .caption {
-  position: absolute;
-  inset: auto 0 0;
+  position: relative;
+  grid-row: 3;
   padding: 28px 16px 18px;
   background: linear-gradient(transparent, #020409b0);
   color: #d5deec;
@@ -202,10 +211,10 @@
   .window {
     top: 0;
     z-index: 1;
-    height: max(32dvh, 190px);
+    min-height: max(32dvh, 190px);
   }
 
-  .window-top { inset: 8px 12px auto; }
+  .window-top { margin: 8px 12px 0; }
 
   .caption {
     padding: 12px 8px 6px;
@@ -214,7 +223,7 @@
 }
 
 /* Held sideways, a phone has no room under the window, so the controls go back beside it. */
-@media (max-width: 760px) and (max-height: 480px) and (orientation: landscape) {
+@media (min-width: 568px) and (max-width: 760px) and (max-height: 480px) {
   :root { scroll-padding-top: 0; }
 
   .masthead { padding-block: 0; }
@@ -228,13 +237,42 @@
 
   .window {
     top: 8px;
-    height: calc(100dvh - 64px - var(--notice-room, 0px));
+    min-height: calc(100dvh - 64px - var(--notice-room, 0px));
+  }
+}
+
+/* With no room for the controls beside the window or under it, the window scrolls away. The title
+   gives up its row, so that the lights are in sight to begin with. */
+@media (max-width: 567px) and (max-height: 359px) {
+  :root { scroll-padding-top: 0; }
+
+  .masthead {
+    column-gap: 0;
+    padding-block: 0;
+    min-height: 46px;
   }
 
-  .window-top {
-    flex-wrap: wrap;
-    row-gap: 2px;
+  .masthead h1 {
+    position: absolute;
+    clip-path: inset(50%);
   }
+
+  .masthead [role="tablist"] {
+    order: 0;
+    width: auto;
+  }
+
+  .window {
+    position: relative;
+    min-height: min(100dvh - 54px, 190px);
+  }
+}
+
+/* Here the way on would hide too much of what's above it. */
+@media (max-height: 259px) {
+  :root { scroll-padding-bottom: 0; }
+
+  .onward { position: static; }
 }
 
 .pair {

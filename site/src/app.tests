@@ -112,7 +112,8 @@ test "in a small, wide window, she sees the lights, answers by pointer alone, an
   tab.click("Turn to port")
   scale = tab.bounding_box(model).width / 400.0
   tab.point_at(model, 315.0 * scale, 185.0 * scale)
-  tab.click(model)
+  tab.pointer_down()
+  tab.pointer_up()
   expect heading_shown(tab) == "130°"
   tab.click("Bring the dawn")
   wait(3s)

@@ -37,7 +37,7 @@ async function spotsOnTheSea(screenshot) {
   const pixel = await window.pixelsOf(screenshot);
   const box = (selector) => document.querySelector(selector).getBoundingClientRect();
   const sea = box(".sea");
-  const unit = Math.min(sea.width / 320, sea.height / 224);
+  const unit = Math.min(sea.width / 320, sea.height / 160);
   const spots = [];
   let stray = 0;
   const eachPixel = (visit) => {

@@ -9,7 +9,7 @@ h2 { font: 600 1.8rem/1.3 var(--font-heading); }
 .facts li > :last-child { flex: none; }
 
 .fitting > :global(svg) {
-  width: min(100%, 48dvh);
+  width: min(100%, max(48dvh, 200px));
   margin-inline: auto;
 }
 

@@ -7,8 +7,11 @@
 
 /* These are dim squares, so that they can't be taken for lamps. */
 .bells {
-  display: flex;
+  display: grid;
+  flex: 1 1 120px;
+  grid-template-columns: repeat(8, minmax(0, 1fr));
   gap: 4px;
+  max-width: 188px;
   margin: 0;
   padding: 0;
   list-style: none;
@@ -16,9 +19,9 @@
 
 .bells li {
   display: grid;
-  place-items: center;
-  width: 20px;
-  height: 20px;
+  place-content: center;
+  min-height: 0;
+  aspect-ratio: 1;
   margin: 0;
   border: 1px solid #ffffff26;
   border-radius: 4px;

@@ -3,6 +3,7 @@
   inset: 0;
   width: 100%;
   height: 100%;
+  overflow: visible;
   background: var(--night);
 }
 

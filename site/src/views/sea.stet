@@ -6,11 +6,12 @@ import ./lights { Lights }
 import ./model_view { Shapes }
 
 // How far the waterline is below the middle of the picture, by daylight.
-const waterline = 58.0
+const waterline = 72.0
 
 // Until a vessel is `revealed` it's night, with no horizon, star or reflection, and the hull
 // isn't in the page at all. If `is_centered`, the dots are in the middle of the picture, so that
-// their height gives nothing away.
+// their height gives nothing away. The view box holds every lamp and hull, and the sky and the
+// water spill out of it.
 pub view Sea(dots: List<Dot>, revealed: Reading?, is_centered: Bool = false) {
   live middle = if is_centered { lights.middle_of(dots) } else { (0.0, -waterline) }
   live lights_seen = sighting.pattern_of(dots).words()
@@ -18,7 +19,7 @@ pub view Sea(dots: List<Dot>, revealed: Reading?, is_centered: Bool = false) {
   <svg
     class="sea"
     class.gliding={revealed is not none}
-    viewBox="-160 -112 320 224"
+    viewBox="-160 -80 320 160"
     role="img"
     aria-label={
       if revealed is some(reading) {

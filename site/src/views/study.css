@@ -12,6 +12,6 @@
 
 /* A smaller card leaves room for the list of lamps. */
 .console {
-  --card-width: 42dvh;
+  --card-width: max(42dvh, 200px);
   gap: 12px;
 }

@@ -29,6 +29,6 @@
 }
 
 @media (max-width: 760px) {
-  [role="slider"] { width: min(76%, 52dvh); }
+  [role="slider"] { width: min(76%, max(52dvh, 200px)); }
   .readout { font-size: 0.85rem; }
 }

@@ -1,8 +1,8 @@
 import json
 import test_tabs { BrowserTab, css, open_tab }
 import ./helpers {
-  answer, answer_rightly, figures, meetings_listed, open_at_the_helm, open_meeting, open_with,
-  wrong_action, storage_key, verdict,
+  answer, answer_rightly, figures, go_on, meetings_listed, open_at_the_helm, open_meeting,
+  open_with, work_out, wrong_action, storage_key, verdict,
 }
 import ./rules/helpers as rule_helpers { Damage, attempt, decision, saved_with_damage }
 import ./rules/troubles { Trouble }
@@ -235,4 +235,58 @@ test "a meeting is still owed two after 500 answers to its lights in another boa
   tab.click("Logbook")
   expect figures(tab) == ["500", "100%", "0", score] and notices(tab) == []
   expect tab.texts(css(".meetings .owed")) == ["Take the right action 2 more times"]
+}
+
+fn is_warned(tab: BrowserTab) -> Bool {
+  tab.is_visible("Your changes couldn't be saved on this device.")
+}
+
+fn sightings(tab: BrowserTab) -> Int {
+  tab.click("Logbook")
+  count = if figures(tab).first() is some(text) { text.to_int() else panic("no count") } else { 0 }
+  tab.click("Drill")
+  count
+}
+
+// She has one saved answer, and one that couldn't be saved. There's room again now.
+fn after_a_failed_save() -> BrowserTab {
+  tab = open_tab("/")
+  answer_rightly(tab)
+  go_on(tab)
+  tab.set_storage_full(true)
+  answer_rightly(tab)
+  expect is_warned(tab)
+  tab.click("Dismiss")
+  tab.set_storage_full(false)
+  tab
+}
+
+test "after a failed save, her answers are saved along with whatever another tab has done" {
+  (deed, shown, total) = each(("answers", 2, 8), ("clears", 0, 6), ("looks", 2, 8))
+  (tab, other) = (after_a_failed_save(), open_tab("/"))
+  if deed == "answers" { answer_rightly(other) }
+  if deed == "clears" { clear_logbook(other) }
+  other.close()
+  expect sightings(tab) == shown
+  for _ in 0..6 {
+    go_on(tab)
+    answer_rightly(tab)
+    expect not is_warned(tab)
+  }
+
+  expect sightings(tab) == total
+  tab.reload()
+  expect sightings(tab) == total
+}
+
+test "after a failed save and another tab's answer, a miss and a wrong action count as usual" {
+  (tab, other) = (after_a_failed_save(), open_tab("/"))
+  answer_rightly(other)
+  go_on(tab)
+  tab.click("Under power")
+  tab.click(wrong_action(tab).label)
+  answer(tab, if work_out(tab).0 == "Anchored ship" { "Trawler" } else { "Anchored ship" }, 90)
+  tab.reload()
+  tab.click("Logbook")
+  expect figures(tab) == ["3", "66%", "1", "0 of 1"]
 }

@@ -2,15 +2,17 @@ import json
 import test_tabs { BrowserTab, css, open_tab }
 import ./helpers {
   answer, answer_rightly, figures, go_on, meetings_listed, open_at_the_helm, open_meeting,
-  open_with, work_out, wrong_action, storage_key, verdict,
+  open_with, revealed, situation, work_out, wrong_action, storage_key, verdict,
 }
 import ./rules/helpers as rule_helpers { Damage, attempt, decision, saved_with_damage }
-import ./rules/troubles { Trouble }
+import ./rules/sighting { Reading }
+import ./rules/troubles { Attempt, Trouble }
 
 with test_tabs
 
 const some_lost = "Some of your logbook couldn't be read. The rest has been kept."
 const all_lost = "Your logbook couldn't be read, so you're starting an empty one."
+const letters_switch = "Put a letter beside each lamp"
 
 fn notices(tab: BrowserTab) -> List<Text> { tab.texts(css(".notice p")) }
 
@@ -289,4 +291,94 @@ test "after a failed save and another tab's answer, a miss and a wrong action co
   tab.reload()
   tab.click("Logbook")
   expect figures(tab) == ["3", "66%", "1", "0 of 1"]
+}
+
+type Which = first | second
+type Step = answer(Which) | fill | make_room | clear(Which) | reload(Which)
+
+// A plain model of a browser with two tabs, each of which may have answers that it couldn't save.
+data Browser { saved: List<Attempt> = [], unsaved: List<List<Attempt>> = [[], []], is_full: Bool }
+
+fn take_step(step: Step, tabs: [BrowserTab], edit model: Browser) {
+  match step {
+    :fill | :make_room => {
+      model.is_full = step == :fill
+      for tab in tabs { tab.set_storage_full(model.is_full) }
+    }
+    :answer(which) => {
+      tab = tabs[Int(which)]
+      answer(tab, "Ship", 0)
+      given = Attempt { truth: revealed(tab), answer: Reading { vessel: :ship, heading: 0 } }
+      model.unsaved[Int(which)].push(given)
+      if not model.is_full {
+        model = Browser { saved: model.saved + model.unsaved[Int(which)], is_full: false }
+      }
+
+      while not tab.is_visible("Name her type") { go_on(tab) }
+    }
+    :clear(which) => {
+      tab = tabs[Int(which)]
+      if sightings(tab) == 0 { return }
+
+      // With no logbook to remove and no room to write one, the other tab can't be told.
+      is_heard = not model.is_full or tab.stored(:local, storage_key) is not none
+      clear_logbook(tab)
+      model.unsaved[Int(which)].clear()
+      if is_heard { model = Browser { is_full: model.is_full } }
+    }
+    :reload(which) => {
+      tabs[Int(which)].reload()
+      model.unsaved[Int(which)].clear()
+    }
+  }
+}
+
+fn expect_as_the_model(steps: [Step]) {
+  tabs = [open_tab("/"), open_tab("/")]
+  var model = Browser { is_full: false }
+  for step in steps {
+    take_step(step, tabs, edit model)
+    stored = tabs[0].stored(:local, storage_key).map(text => json.decode<Logbook>(text).attempts)
+    expect (stored else []) == model.saved
+    for i, tab in tabs {
+      expect sightings(tab) == model.saved.size + model.unsaved[i].size
+    }
+  }
+}
+
+type Steps = List<Step> where it.size <= 12
+
+test "whatever two tabs do, what's saved and shown is as a plain model says" (steps: Steps) {
+  set_time_limit(240s)
+  expect_as_the_model(steps)
+}
+
+// Random steps seldom get this far.
+test "so it is when both tabs begin with an answer that couldn't be saved" (steps: Steps) {
+  set_time_limit(240s)
+  before: List<Step> = each([], [:answer(:first)], [:answer(:first), :clear(:first)])
+  failures: List<Step> = [:fill, :answer(:first), :answer(:second), :make_room]
+  expect_as_the_model(before + failures + steps)
+}
+
+test "a tab that was frozen after a failed save keeps the answers that it didn't hear of" {
+  (tab, others) = (after_a_failed_save(), List.filled(each(0, 3), attempt(:ship, 0, :ship, 0)))
+  tab.store(:local, storage_key, json.encode(Logbook { attempts: others }), is_heard: false)
+  go_on(tab)
+  answer_rightly(tab)
+  tab.reload()
+  expect sightings(tab) == others.size + 1
+}
+
+test "a tab that couldn't save a setting follows another tab's change of it" {
+  (tab, other) = (open_tab("/"), open_tab("/"))
+  tab.set_storage_full(true)
+  for control in ["Under sail", "How it works", letters_switch, "Aye aye"] { tab.click(control) }
+  expect situation(tab).starts_with("You're under sail") and tab.count(css(".sea .letter")) == 3
+  tab.set_storage_full(false)
+  for control in ["Under power", "How it works", letters_switch, letters_switch] {
+    other.click(control)
+  }
+
+  expect situation(tab).starts_with("You're under power") and tab.count(css(".sea .letter")) == 0
 }

@@ -382,3 +382,27 @@ test "a tab that couldn't save a setting follows another tab's change of it" {
 
   expect situation(tab).starts_with("You're under power") and tab.count(css(".sea .letter")) == 0
 }
+
+test "while storage is full, every dawn brings the notice back, until a save works" {
+  (is_room_made, total) = each((false, 1), (true, 6))
+  tab = open_tab("/")
+  answer_rightly(tab)
+  tab.set_storage_full(true)
+  for _ in 0..4 {
+    go_on(tab)
+    answer_rightly(tab)
+    expect is_warned(tab)
+    tab.click("Dismiss")
+    expect not is_warned(tab)
+  }
+
+  if is_room_made {
+    tab.set_storage_full(false)
+    go_on(tab)
+    answer_rightly(tab)
+    expect not is_warned(tab)
+  }
+
+  tab.reload()
+  expect sightings(tab) == total
+}

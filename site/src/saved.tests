@@ -294,7 +294,7 @@ test "after a failed save and another tab's answer, a miss and a wrong action co
 }
 
 type Which = first | second
-type Step = answer(Which) | fill | make_room | clear(Which) | reload(Which)
+type Step = answer(Which) | fill | make_room | dismiss(Which) | clear(Which) | reload(Which)
 
 // A plain model of a browser with two tabs, each of which may have answers that it couldn't save.
 data Browser { saved: List<Attempt> = [], unsaved: List<List<Attempt>> = [[], []], is_full: Bool }
@@ -309,6 +309,7 @@ fn take_step(step: Step, tabs: [BrowserTab], edit model: Browser) {
       tab = tabs[Int(which)]
       answer(tab, "Ship", 0)
       given = Attempt { truth: revealed(tab), answer: Reading { vessel: :ship, heading: 0 } }
+      expect is_warned(tab) == model.is_full
       model.unsaved[Int(which)].push(given)
       if not model.is_full {
         model = Browser { saved: model.saved + model.unsaved[Int(which)], is_full: false }
@@ -316,6 +317,7 @@ fn take_step(step: Step, tabs: [BrowserTab], edit model: Browser) {
 
       while not tab.is_visible("Name her type") { go_on(tab) }
     }
+    :dismiss(which) => if is_warned(tabs[Int(which)]) { tabs[Int(which)].click("Dismiss") }
     :clear(which) => {
       tab = tabs[Int(which)]
       if sightings(tab) == 0 { return }
@@ -357,8 +359,9 @@ test "whatever two tabs do, what's saved and shown is as a plain model says" (st
 test "so it is when both tabs begin with an answer that couldn't be saved" (steps: Steps) {
   set_time_limit(240s)
   before: List<Step> = each([], [:answer(:first)], [:answer(:first), :clear(:first)])
-  failures: List<Step> = [:fill, :answer(:first), :answer(:second), :make_room]
-  expect_as_the_model(before + failures + steps)
+  failures: List<Step> = [:fill, :answer(:first), :answer(:second), :dismiss(:first)]
+  after: List<Step> = each([:answer(:first)], [:make_room])
+  expect_as_the_model(before + failures + after + steps)
 }
 
 test "a tab that was frozen after a failed save keeps the answers that it didn't hear of" {

@@ -67,6 +67,7 @@
 
 /* The window gives up the room that the notice takes, so that its caption stays on the screen. */
 .page:has(> .notice) { --notice-room: 58px; }
+.page:has(> .notice + .notice) { --notice-room: 116px; }
 
 .page > main,
 .page [role="tabpanel"] {

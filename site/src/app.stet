@@ -56,11 +56,14 @@ view Page() {
         <span class="wide-only">"How it works"</span>
       </button>
     </header>
+    if saved.has_failed {
+      <Notice
+        text="Your changes couldn't be saved on this device."
+        on.dismiss={saved.dismiss_failure()}
+      />
+    }
     if saved.loss is some(loss) {
-      <div class="notice alert warning" role="alert">
-        <p>{words.what_was_lost(loss)}</p>
-        <button class="ghost small" on.click={saved.dismiss_loss()}>"Dismiss"</button>
-      </div>
+      <Notice text={words.what_was_lost(loss)} on.dismiss={saved.dismiss_loss()}/>
     }
     <main>
       <tabs.Panel id="screens">
@@ -74,5 +77,12 @@ view Page() {
     if screens.is_help_open { <Help on.close={screens.show_help(false)}/> }
     <dialog.ConfirmDialog/>
     <svg class="gradients" aria-hidden="true"><Glows/><DawnGradients/></svg>
+  </div>
+}
+
+view Notice(text: Str, on.dismiss) {
+  <div class="notice alert warning" role="alert">
+    <p>{text}</p>
+    <button class="ghost small" on.click={on.dismiss()}>"Dismiss"</button>
   </div>
 }

@@ -1,4 +1,5 @@
 import json
+import random
 import test_tabs { BrowserTab, css, open_tab }
 import ./helpers {
   answer, answer_rightly, figures, go_on, meetings_listed, open_at_the_helm, open_meeting,
@@ -348,20 +349,33 @@ fn expect_as_the_model(steps: [Step]) {
   }
 }
 
-type Steps = List<Step> where it.size <= 12
-
-test "whatever two tabs do, what's saved and shown is as a plain model says" (steps: Steps) {
-  set_time_limit(240s)
-  expect_as_the_model(steps)
+fn steps_by(which: Which) -> List<Step> {
+  [
+    :answer(which),
+    :answer(which),
+    :fill,
+    :make_room,
+    :dismiss(which),
+    :clear(which),
+    :reload(which),
+  ]
 }
 
-// Random steps seldom get this far.
-test "so it is when both tabs begin with an answer that couldn't be saved" (steps: Steps) {
+// A step takes a while, so this draws a few long runs and not hundreds of short ones.
+test "whatever two tabs do, what's saved, shown and said is as a plain model says" {
+  set_time_limit(240s)
+  var rng = random.new(each(0..5))
+  choices = steps_by(:first) + steps_by(:second)
+  expect_as_the_model(List.filled_by(50, _ => choices[rng.below(choices.size)]))
+}
+
+test "so it is when both tabs have an answer that couldn't be saved, and one of them goes on" {
   set_time_limit(240s)
   before: List<Step> = each([], [:answer(:first)], [:answer(:first), :clear(:first)])
   failures: List<Step> = [:fill, :answer(:first), :answer(:second), :dismiss(:first)]
-  after: List<Step> = each([:answer(:first)], [:make_room])
-  expect_as_the_model(before + failures + after + steps)
+  room: Step = each(:fill, :make_room)
+  deed: Step = each(:answer(:first), :clear(:first))
+  expect_as_the_model(before + failures + [room, deed, :make_room, :answer(:second)])
 }
 
 test "a tab that was frozen after a failed save keeps the answers that it didn't hear of" {
@@ -408,4 +422,34 @@ test "while storage is full, every dawn brings the notice back, until a save wor
 
   tab.reload()
   expect sightings(tab) == total
+}
+
+test "the notice goes when an answer is saved, but not for a setting while an answer is unsaved" {
+  tab = open_tab("/")
+  tab.set_storage_full(true)
+  answer_rightly(tab)
+  tab.set_storage_full(false)
+  tab.click("Lights only")
+  expect is_warned(tab)
+  go_on(tab)
+  answer_rightly(tab)
+  expect not is_warned(tab) and sightings(tab) == 2
+}
+
+test "a damaged logbook is set aside only once an answer has been saved in its place" {
+  tab = open_with(partly_damaged)
+  tab.set_storage_full(true)
+  answer_rightly(tab)
+  expect is_warned(tab) and notices(tab).has(some_lost)
+  expect all_stored(tab) == ["{storage_key}={partly_damaged}"]
+  tab.set_storage_full(false)
+  for _ in 0..2 {
+    go_on(tab)
+    answer_rightly(tab)
+    expect notices(tab) == []
+    expect all_stored(tab)[1..] == ["{storage_key}.replaced={partly_damaged}"]
+  }
+
+  tab.reload()
+  expect sightings(tab) == 5
 }

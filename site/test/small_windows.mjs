@@ -36,6 +36,14 @@ function findFaults() {
   ].filter(Boolean);
 }
 
+// This runs in the page too. Dawn opens at the top, so that's where she has to be told.
+function findUnseenNews() {
+  scrollTo({ top: 0, behavior: "instant" });
+  const notice = document.querySelector(".notice");
+  const isTold = notice.textContent.includes("couldn't be saved");
+  return isTold && notice.getBoundingClientRect().bottom <= innerHeight ? [] : ["it isn't in sight"];
+}
+
 // The schooner has the tallest lights, and the anchored ship the widest.
 await withPage(async (page) => {
   const windows = await windowsFrom(page, 320, 170);
@@ -48,6 +56,10 @@ await withPage(async (page) => {
 
   await page.reloadWith("damaged");
   await check("The night, under a notice");
+  await page.fillStorage();
+  for (const control of ["Ship", "Give way", "Bring the dawn"]) await page.click(control);
+  await expectInEach(page, windows, "The news of a failed save", findUnseenNews);
+  await check("The dawn, under both notices");
   for (const control of ["Study the fleet", "Anchored ship"]) await page.click(control);
-  await check("The study, under a notice");
+  await check("The study, under both notices");
 });

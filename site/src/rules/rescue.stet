@@ -23,6 +23,9 @@ fn as_the_page_wrote_it(text: Str) -> Logbook? {
   if is_intact { book } else { none }
 }
 
+// Whether nothing would be lost if what's read from this text were saved in its place.
+pub fn is_read_whole(text: Str) -> Bool { as_the_page_wrote_it(text) == sound_part(text) }
+
 // A trouble holds an attempt, which holds two readings, and no other part is deeper. Braces that
 // enclose more than that are passed over, or deeply nested text would be read again at every level.
 const trouble_depth = 3

@@ -86,6 +86,14 @@ async function openPage(chromium, url) {
       await run((text) => localStorage.setItem("boat-lights.logbook", text), logbook);
       await load();
     },
+    fillStorage: () =>
+      run(() => {
+        for (let size = 2 ** 23; size >= 1; size /= 2) {
+          try {
+            localStorage.filler = (localStorage.filler ?? "") + "x".repeat(size);
+          } catch {}
+        }
+      }),
     screenshot: async () => (await send("Page.captureScreenshot")).data,
     click: (label) =>
       run((text) => {

@@ -1,5 +1,7 @@
 import test_tabs { BoundingBox, BrowserTab, css, open_blank_tab, open_tab, wait }
-import ./helpers { answer, go_on, heading_shown, hint, model, open_meeting, open_with, verdict }
+import ./helpers {
+  answer, go_on, heading_shown, hint, model, open_meeting, open_with, storage_key, verdict,
+}
 
 with test_tabs
 
@@ -176,6 +178,37 @@ test "on a laptop, the night's controls are all in sight without scrolling" {
     expect tab.bounding_box(css(".masthead")).y == 0.0
     expect not tab.overflows_horizontally(css("html, legend small"))
     expect not tab.bounding_box(hint).overlaps(tab.bounding_box(css("legend small")))
+  }
+}
+
+test "so they are in a shorter window, under a notice, and on a touch screen" {
+  set_time_limit(240s)
+  (width, height, quirk) = each(
+    (1280, 600, "none"),
+    (1280, 640, "none"),
+    (1366, 625, "none"),
+    (1366, 680, "damage"),
+    (1366, 680, "touch"),
+  )
+  screen = BoundingBox { x: 0.0, y: 0.0, width: F64(width), height: F64(height) }
+  tab = open_blank_tab()
+  if quirk == "touch" { tab.add_touch_screen() }
+  if quirk == "damage" { tab.store(:local, storage_key, "hello") }
+  tab.visit("/")
+  tab.resize(width, height)
+  for boat in ["Under sail", "Under power"] {
+    tab.click(boat)
+    for part in [".segmented", ".hint", ".tiles", "#turntable", ".helm", "#situation", ".choices"] {
+      expect is_in_sight(tab, css(part), screen)
+    }
+
+    expect tab.bounding_box(css(".masthead")).y == 0.0
+    for box in tab.bounding_boxes(css(".sea .bulb, .onward .primary")) {
+      expect box.y + box.height <= screen.height
+    }
+
+    // A line of type is about a seventh taller than its size.
+    expect tab.bounding_box(css(".you")).height >= 11.5
   }
 }
 

@@ -89,16 +89,6 @@ function preparePage() {
   };
 }
 
-async function turnTo(page, heading) {
-  await page.run(() => document.querySelector("#turntable").focus({ preventScroll: true }));
-  for (let presses = 0; presses < 9; presses++) {
-    const shown = await page.run(() => document.querySelector("#turntable").ariaValueNow);
-    if (Number(shown) === heading) return;
-    await page.pressWithShift("ArrowRight");
-  }
-  throw Error(`the model won't turn to ${heading}°`);
-}
-
 async function expectNight(page, lights, what) {
   const { stray, spots } = await page.run(spotsOnTheSea, await page.screenshot());
   assert.deepEqual(spots.map(([bulb]) => colorName(bulb)), lights, `the lamps of ${what}`);
@@ -114,7 +104,7 @@ async function expectColors(page, selector, colors) {
 async function checkDrill(page) {
   await expectNight(page, ["white", "white", "green"], "the opening ship");
   await page.click("Ship");
-  await turnTo(page, 270);
+  await page.turnTo(270);
   await page.click("Bring the dawn");
   await expectColors(page, ".sea .bulb", ["white", "white", "green"]);
   await expectColors(page, ".swatch .bulb", ["white", "white", "green", "white", "white", "red"]);
@@ -122,7 +112,7 @@ async function checkDrill(page) {
 
 async function checkStudy(page) {
   await page.click("Study the fleet");
-  await turnTo(page, 180);
+  await page.turnTo(180);
   for (const selector of [".sea .bulb", ".model-lamp", ".facts .bulb.seen"]) {
     await expectColors(page, selector, ["white", "green", "red"]);
   }
@@ -138,7 +128,7 @@ async function checkStudy(page) {
 
   await page.click("Daylight");
   for (const heading of [0, 90, 180, 270]) {
-    await turnTo(page, heading);
+    await page.turnTo(heading);
     for (const vessel of [...Object.keys(upperLights), "Anchored boat", "Anchored ship"]) {
       await page.click(vessel);
       await expectNight(page, textbookLights(vessel, heading), `the ${vessel} on ${heading}°`);

@@ -82,6 +82,7 @@ async function openPage(chromium, url) {
   return {
     run,
     resize,
+    addTouchScreen: () => send("Emulation.setTouchEmulationEnabled", { enabled: true }),
     async reloadWith(logbook) {
       await run((text) => localStorage.setItem("boat-lights.logbook", text), logbook);
       await load();
@@ -100,10 +101,16 @@ async function openPage(chromium, url) {
         const controls = [...document.querySelectorAll("button, label, [role=tab]")];
         controls.find((it) => it.textContent.trim() === text).click();
       }, label),
-    async pressWithShift(key) {
-      for (const type of ["keyDown", "keyUp"]) {
-        await send("Input.dispatchKeyEvent", { type, key, modifiers: 8 });
+    async turnTo(heading) {
+      await run(() => document.querySelector("#turntable").focus({ preventScroll: true }));
+      for (let presses = 0; presses < 9; presses++) {
+        const shown = await run(() => document.querySelector("#turntable").ariaValueNow);
+        if (Number(shown) === heading) return;
+        for (const type of ["keyDown", "keyUp"]) {
+          await send("Input.dispatchKeyEvent", { type, key: "ArrowRight", modifiers: 8 });
+        }
       }
+      throw Error(`the model won't turn to ${heading}°`);
     },
   };
 }

@@ -29,6 +29,7 @@
 .page :where(h1, h2, h3, p, figure) { margin: 0; }
 
 .page {
+  --console-width: clamp(380px, 32vw, 480px);
   display: flex;
   flex-direction: column;
   min-height: 100dvh;
@@ -99,7 +100,7 @@
 /* A window onto the sea, with the controls beside it. */
 .bridge {
   display: grid;
-  grid-template-columns: minmax(0, 1fr) clamp(380px, 32vw, 480px);
+  grid-template-columns: minmax(0, 1fr) var(--console-width);
   gap: 20px;
   padding: 0 20px 20px;
 }
@@ -181,6 +182,18 @@
 }
 
 .onward .primary { flex: 1; }
+
+/* Where a notice fits on one line above the window, it takes no room from the controls. */
+@media (min-width: 1280px) {
+  .page:has(.bridge) > .notice { margin-right: calc(var(--console-width) + 40px); }
+
+  .console { margin-top: calc(-1 * var(--notice-room, 0px)); }
+}
+
+/* A short laptop's window has width to spare, so the controls spread out. */
+@media (min-width: 1280px) and (max-height: 759px) {
+  .page { --console-width: 600px; }
+}
 
 @media (max-width: 760px) {
   /* A control that gets the focus mustn't end up behind the window. */

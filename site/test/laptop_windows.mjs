@@ -31,6 +31,12 @@ function findFaults() {
   ].filter(Boolean);
 }
 
+// The model and the tiles grow with the height, and in the widest window they're at their largest.
+async function laptopsFrom(page, width, height) {
+  const ladder = Array.from({ length: 20 }, (_, rung) => [2560, height + 20 * rung]);
+  return [...(await windowsFrom(page, width, height)), ...ladder];
+}
+
 async function checkEachBoat(page, windows, when) {
   await page.click("Motorboat");
   for (const boat of ["Lights only", "Under power", "Under sail"]) {
@@ -44,9 +50,9 @@ await withPage(async (page) => {
   await page.click("Under sail");
   await reloadUntil(page, { vessel: "motorboat", heading: 240 }, "on your starboard bow");
   await page.turnTo(135);
-  await checkEachBoat(page, await windowsFrom(page, 1280, 600), "with a mouse");
+  await checkEachBoat(page, await laptopsFrom(page, 1280, 600), "with a mouse");
 
-  const windows = await windowsFrom(page, 1366, 680);
+  const windows = await laptopsFrom(page, 1366, 680);
   await page.run(() => {
     localStorage.setItem("boat-lights.logbook", "damaged");
     dispatchEvent(new StorageEvent("storage", { key: null, storageArea: localStorage }));

@@ -1,9 +1,10 @@
-svg {
+svg { overflow: visible; }
+
+.compass-card {
   --letter-gap: 6px;
   --letter-size: 14px;
   display: block;
   width: 100%;
-  overflow: visible;
   user-select: none;
 }
 
@@ -52,7 +53,7 @@ svg {
 
 .you {
   fill: #b9c7de;
-  font-size: 12px;
+  font-size: 11px;
   font-weight: 600;
   letter-spacing: 0.1em;
   text-anchor: middle;

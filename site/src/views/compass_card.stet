@@ -32,23 +32,27 @@ pub view CompassCard(
 
   live viewpoint = Camera { heading: F64(heading), tilt: dial.tilt }
 
-  <svg viewBox="{dial.left} {dial.top} {dial.width} {dial.height}" aria-hidden="true">
-    <g transform="scale(1 {dial.squash()})">
-      <Card/>
-      children()
-      <g class="bow" transform="rotate({heading})">
-        <Arcs lamps={@lamps} heading={heading}/>
-        <path class="course" d="M 0 0 V {-dial.radius}"/>
-        <path class="arrow" d="M 0 {-dial.radius - 26.0} l 15 32 l -15 -8 l -15 8 Z"/>
+  // The outer picture has no view box, so "YOU" keeps its size however small the card is.
+  <svg class="compass-card" style.aspect-ratio="{dial.width / dial.height}" aria-hidden="true">
+    <svg viewBox="{dial.left} {dial.top} {dial.width} {dial.height}">
+      <g transform="scale(1 {dial.squash()})">
+        <Card/>
+        children()
+        <g class="bow" transform="rotate({heading})">
+          <Arcs lamps={@lamps} heading={heading}/>
+          <path class="course" d="M 0 0 V {-dial.radius}"/>
+          <path class="arrow" d="M 0 {-dial.radius - 26.0} l 15 32 l -15 -8 l -15 8 Z"/>
+        </g>
       </g>
-    </g>
-    <Shapes shapes={@viewpoint.shapes(@model)}/>
-    for i, lamp in @lamps.filter(it => it.is_seen(heading)) key i {
-      (x, y) = @viewpoint.place(solids.at(F64(lamp.forward), F64(lamp.starboard), F64(lamp.height)))
-      <circle class="model-lamp lamp-{lamp.color.name}" cx={x} cy={y} r="3.6"/>
-      <g transform="translate({x} {y})"><Letter color={lamp.color}/></g>
-    }
-    <text class="you" y="134">"▲ YOU"</text>
+      <Shapes shapes={@viewpoint.shapes(@model)}/>
+      for i, lamp in @lamps.filter(it => it.is_seen(heading)) key i {
+        (x, y) =
+          @viewpoint.place(solids.at(F64(lamp.forward), F64(lamp.starboard), F64(lamp.height)))
+        <circle class="model-lamp lamp-{lamp.color.name}" cx={x} cy={y} r="3.6"/>
+        <g transform="translate({x} {y})"><Letter color={lamp.color}/></g>
+      }
+    </svg>
+    <text class="you" x="50%" y="98%">"▲ YOU"</text>
   </svg>
 }
 

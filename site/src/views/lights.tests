@@ -60,7 +60,7 @@ test "on a small phone, every vessel's lamps have their letters, at sea, on the 
     for i, vessel in Vessel.all {
       tab.press("{i + 1}")
       expect_letters(tab, ".sea", Reading { vessel, heading })
-      expect_letters(tab, "#turntable svg", Reading { vessel, heading })
+      expect_letters(tab, "#turntable > svg", Reading { vessel, heading })
     }
   }
 

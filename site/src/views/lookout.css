@@ -65,7 +65,7 @@ form {
 }
 
 /* A finger needs a taller button, and then the chosen type's description fits under the legend. */
-@media (max-width: 1299px), (pointer: coarse) {
+@media (max-width: 1279px), (max-width: 1299px) and (min-height: 760px), (pointer: coarse) {
   form { --hint-height: 44px; }
 
   .console .type-choice :global(legend) {
@@ -76,15 +76,26 @@ form {
   }
 }
 
+/* The height that the sizes below go by. A touch screen has larger words and buttons. */
+form { --room: calc(100dvh - var(--notice-room, 0px)); }
+
+@media (min-width: 1280px) {
+  form { --room: calc(100dvh - 12px); }
+}
+
+@media (min-width: 1280px) and (pointer: coarse) {
+  form { --room: calc(100dvh - 52px); }
+}
+
 /* The model gives up room to the choice of boat, and to the actions, so that a laptop shows all. */
-form { --card-width: clamp(240px, 149dvh - 790px, 52dvh); }
+form { --card-width: clamp(240px, 1.49 * var(--room) - 790px, 52dvh); }
 
 @media (min-width: 761px) {
   /* In a short window, the portraits give up the room that the hint takes. */
-  form { --portrait-height: clamp(48px, (100dvh - 510px - var(--hint-height)) / 2, 76px); }
+  form { --portrait-height: clamp(48px, (var(--room) - 510px - var(--hint-height)) / 2, 76px); }
 
   .at-the-helm {
-    --card-width: clamp(230px, 149dvh - 960px, 52dvh);
+    --card-width: clamp(230px, 1.49 * var(--room) - 960px, 52dvh);
     gap: 6px;
   }
 
@@ -95,12 +106,8 @@ form { --card-width: clamp(240px, 149dvh - 790px, 52dvh); }
    actions are clear of the big button. */
 @media (min-width: 761px) and (max-height: 859px) {
   .at-the-helm {
-    --card-width: clamp(220px, 74dvh - 300px, 250px);
-    --portrait-height: clamp(
-      36px,
-      (100dvh - 568px - var(--hint-height) - var(--notice-room, 0px)) / 2,
-      76px
-    );
+    --card-width: clamp(220px, 0.74 * var(--room) - 300px, 250px);
+    --portrait-height: clamp(36px, (var(--room) - 568px - var(--hint-height)) / 2, 76px);
   }
 
   .at-the-helm .heading-choice {
@@ -113,6 +120,19 @@ form { --card-width: clamp(240px, 149dvh - 790px, 52dvh); }
   .at-the-helm .heading-choice :global(.turntable) { display: contents; }
 
   .at-the-helm .heading-choice :global(.helm) { grid-column: 1 / -1; }
+}
+
+/* In a shorter one, the tiles have a single row, and the model's buttons go beside it too. */
+@media (min-width: 1280px) and (max-height: 759px) {
+  form, .at-the-helm { --portrait-height: 76px; }
+
+  form { --card-width: clamp(240px, 1.49 * var(--room) - 640px, 52dvh); }
+
+  .at-the-helm { --card-width: clamp(220px, 1.49 * var(--room) - 670px, 300px); }
+
+  .at-the-helm .heading-choice :global([role="slider"]) { grid-area: 1 / 2 / 3; }
+
+  .at-the-helm .heading-choice :global(.helm) { grid-column: 1; }
 }
 
 /* On a phone the button comes after the model, so that she doesn't answer without seeing it. */

@@ -74,21 +74,6 @@ async function middlesOf(screenshot, selector) {
   });
 }
 
-function preparePage() {
-  window.pixelsOf = async (screenshot) => {
-    const bytes = Uint8Array.from(atob(screenshot), (char) => char.charCodeAt(0));
-    const picture = await createImageBitmap(new Blob([bytes]));
-    const { width, height } = picture;
-    const canvas = new OffscreenCanvas(width, height).getContext("2d");
-    canvas.drawImage(picture, 0, 0);
-    const { data } = canvas.getImageData(0, 0, width, height);
-    return (x, y) => {
-      const at = 4 * (Math.floor(y) * width + Math.floor(x));
-      return [data[at], data[at + 1], data[at + 2]];
-    };
-  };
-}
-
 async function expectNight(page, lights, what) {
   const { stray, spots } = await page.run(spotsOnTheSea, await page.screenshot());
   assert.deepEqual(spots.map(([bulb]) => colorName(bulb)), lights, `the lamps of ${what}`);
@@ -137,7 +122,6 @@ async function checkStudy(page) {
 }
 
 await withPage(async (page) => {
-  await page.run(preparePage);
   await checkDrill(page);
   await checkStudy(page);
 });

@@ -49,6 +49,22 @@ function startChromium(profile) {
   return { child, send };
 }
 
+// This runs in the page, and lets it read the colors in a screenshot.
+function preparePage() {
+  window.pixelsOf = async (screenshot) => {
+    const bytes = Uint8Array.from(atob(screenshot), (char) => char.charCodeAt(0));
+    const picture = await createImageBitmap(new Blob([bytes]));
+    const { width, height } = picture;
+    const canvas = new OffscreenCanvas(width, height).getContext("2d");
+    canvas.drawImage(picture, 0, 0);
+    const { data } = canvas.getImageData(0, 0, width, height);
+    return (x, y) => {
+      const at = 4 * (Math.floor(y) * width + Math.floor(x));
+      return [data[at], data[at + 1], data[at + 2]];
+    };
+  };
+}
+
 async function openPage(chromium, url) {
   const { targetId } = await chromium.send("Target.createTarget", { url: "about:blank" });
   const { sessionId } = await chromium.send("Target.attachToTarget", { targetId, flatten: true });
@@ -75,6 +91,7 @@ async function openPage(chromium, url) {
     const isDrawn = () =>
       !window.isLeaving && document.readyState === "complete" && !!document.querySelector("main");
     while (!(await run(isDrawn).catch(() => false)));
+    await run(preparePage);
   }
 
   await resize(1200, 900);
@@ -83,6 +100,13 @@ async function openPage(chromium, url) {
     run,
     resize,
     addTouchScreen: () => send("Emulation.setTouchEmulationEnabled", { enabled: true }),
+    useHighContrast: (theme) =>
+      send("Emulation.setEmulatedMedia", {
+        features: [
+          { name: "forced-colors", value: "active" },
+          { name: "prefers-color-scheme", value: theme },
+        ],
+      }),
     async reloadWith(logbook) {
       await run((text) => localStorage.setItem("boat-lights.logbook", text), logbook);
       await load();

@@ -36,30 +36,51 @@ async function expectLegible(page, selector) {
   assert.deepEqual(faint.map((it) => it.name), [], "these can't be made out");
 }
 
-// With the focus elsewhere, a tenth of the tile has to change sharply when it's chosen.
-async function expectChoiceToShow(page, tile, other) {
-  const [chosen, unchosen] = [await tilesWith(page, tile), await tilesWith(page, other)];
-  const [before, after] = [unchosen, chosen].map((all) => all.find((it) => it.name === tile).levels);
+// With the focus elsewhere, a tenth of a control has to change sharply when it's chosen.
+async function expectChoiceToShow(page, group, choice, other) {
+  const looksAfter = async (clicked) => {
+    await page.click(clicked);
+    await page.run(() => document.activeElement.blur());
+    await sleep(300);
+    return (await lookAt(page, group)).find((it) => it.name === choice).levels;
+  };
+  const [before, after] = [await looksAfter(other), await looksAfter(choice)];
   const changed = after.filter((level, i) => contrast(level, before[i]) >= 3).length;
-  assert.ok(changed >= after.length / 10, `"${tile}" looks much the same when it's chosen`);
+  assert.ok(changed >= after.length / 10, `"${choice}" looks much the same when it's chosen`);
 }
 
-async function tilesWith(page, chosen) {
-  await page.click(chosen);
-  await page.run(() => document.activeElement.blur());
-  await sleep(300);
-  return lookAt(page, ".tiles label");
+// This runs in the page. It marks each element that shows words, unless it's disabled or covered.
+function markWords() {
+  for (const element of document.querySelectorAll("body *")) {
+    const box = element.getBoundingClientRect();
+    const onTop = document.elementFromPoint(box.x + box.width / 2, box.y + box.height / 2);
+    const hasWords = [...element.childNodes].some((it) => it instanceof Text && it.data.trim());
+    const isShown = element.contains(onTop) && box.bottom < innerHeight;
+    element.toggleAttribute("data-words", hasWords && isShown && !element.closest(":disabled"));
+  }
+}
+
+async function expectAllLegible(page) {
+  await page.run(markWords);
+  await expectLegible(page, "[data-words], .bells li, button:enabled > svg");
 }
 
 for (const theme of ["light", "dark"]) {
   await withPage(async (page) => {
     await page.useHighContrast(theme);
-    for (const control of ["Trawler", "Bring the dawn"]) await page.click(control);
+    await page.resize(1200, 1400);
+    await expectChoiceToShow(page, ".segmented button", "Under sail", "Under power");
+    for (const control of ["Trawler", "Give way", "Bring the dawn"]) await page.click(control);
+    await expectAllLegible(page);
     await sleep(600);
     await page.click("Next sighting");
-    await expectChoiceToShow(page, "Trawler", "Ship");
-    await expectLegible(page, ".bells li, .bells .wrong svg, .you");
+    await expectChoiceToShow(page, ".tiles label", "Trawler", "Ship");
+    await expectLegible(page, ".bells .wrong svg, .you");
+    await expectAllLegible(page);
     await page.click("Study the fleet");
-    await expectChoiceToShow(page, "Trawler", "Ship");
+    await expectChoiceToShow(page, ".tiles label", "Trawler", "Ship");
+    await expectAllLegible(page);
+    await page.click("Logbook");
+    await expectAllLegible(page);
   });
 }

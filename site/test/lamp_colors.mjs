@@ -121,7 +121,10 @@ async function checkStudy(page) {
   }
 }
 
-await withPage(async (page) => {
-  await checkDrill(page);
-  await checkStudy(page);
-});
+for (const highContrast of [null, "light", "dark"]) {
+  await withPage(async (page) => {
+    if (highContrast) await page.useHighContrast(highContrast);
+    await checkDrill(page);
+    await checkStudy(page);
+  });
+}

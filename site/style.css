@@ -334,3 +334,10 @@
 }
 
 .page td.wrapping { white-space: normal; }
+
+/* In high-contrast colors the sea stays dark, and only the words on it follow the system. */
+@media (forced-colors: active) {
+  .window { forced-color-adjust: none; }
+
+  .window-top, .caption { forced-color-adjust: auto; }
+}

@@ -58,3 +58,10 @@ svg { overflow: visible; }
   letter-spacing: 0.1em;
   text-anchor: middle;
 }
+
+/* These lie on the page, whose color the system has chosen. */
+@media (forced-colors: active) {
+  .you { fill: CanvasText; }
+
+  .arrow { stroke: CanvasText; }
+}

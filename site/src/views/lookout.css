@@ -139,3 +139,17 @@ form { --card-width: clamp(240px, 1.49 * var(--room) - 790px, 52dvh); }
 @media (max-width: 760px) {
   form .onward { position: static; }
 }
+
+/* The system's colors suit its own background, and these lie on the sea. */
+@media (forced-colors: active) {
+  .bells li {
+    border-color: #b9c7de;
+    background: var(--night);
+    forced-color-adjust: none;
+  }
+
+  .bells .now {
+    border-color: #fff;
+    box-shadow: inset 0 0 0 2px #fff;
+  }
+}

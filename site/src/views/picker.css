@@ -91,3 +91,16 @@ svg {
 @media (min-width: 1280px) and (max-height: 759px) {
   .tiles { grid-template-columns: repeat(8, minmax(0, 1fr)); }
 }
+
+@media (forced-colors: active) {
+  .tiles label:has(input:checked) {
+    border-color: Highlight;
+    outline-color: CanvasText;
+    background: Highlight;
+    box-shadow: 0 0 0 3px Highlight;
+    color: HighlightText;
+    forced-color-adjust: none;
+  }
+
+  .tiles label:has(:focus-visible) { outline-offset: 4px; }
+}

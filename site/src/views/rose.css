@@ -31,3 +31,7 @@ text { dominant-baseline: central; }
 .hub { fill: var(--background); }
 
 .boat { fill: #b9c7de; }
+
+@media (forced-colors: active) {
+  .name { fill: CanvasText; }
+}

@@ -1,5 +1,6 @@
 #!/usr/bin/env node
 // In any window from 320×170 up, she can see all the lights at once, and reach every control.
+import { setTimeout as sleep } from "node:timers/promises";
 import { withPage } from "./support/chromium.mjs";
 import { expectInEach, reloadUntil, windowsFrom } from "./support/windows.mjs";
 
@@ -18,7 +19,7 @@ function findFaults() {
   };
 
   const sea = document.querySelector(".sea");
-  const picture = all(".sea :is(.bulb, .hull)");
+  const picture = all(".window :is(.bulb, .hull)");
   let unreached = all("button, label, [role=slider]").filter((it) => it.checkVisibility());
   let isPictureSeen = false;
   for (let y = 0; y < root.scrollHeight - root.clientHeight + 4; y += 4) {
@@ -27,7 +28,7 @@ function findFaults() {
     unreached = unreached.filter((it) => !isInSight(it, it));
   }
 
-  const smallest = Math.min(...all(".sea .bulb").map((it) => boxOf(it).width));
+  const smallest = Math.min(...all(".window .bulb").map((it) => boxOf(it).width));
   return [
     smallest < 3 && `a lamp is ${smallest.toFixed(1)} px across`,
     !isPictureSeen && "the lamps and any hull are never all in sight",
@@ -62,4 +63,19 @@ await withPage(async (page) => {
   await check("The dawn, under both notices");
   for (const control of ["Study the fleet", "Anchored ship"]) await page.click(control);
   await check("The study, under both notices");
+  await page.addTouchScreen();
+  await check("The study, on a touch screen");
+  await page.click("Logbook");
+  await check("The logbook");
+
+  await page.click("Drill");
+  for (let sighting = 2; sighting <= 8; sighting++) {
+    await sleep(600);
+    await page.click("Next sighting");
+    if (sighting === 2) await check("The night, on a touch screen");
+    for (const control of ["Ship", "Give way", "Bring the dawn"]) await page.click(control);
+  }
+  await sleep(600);
+  await page.click("End the watch");
+  await check("The watch's end");
 });

@@ -38,3 +38,8 @@
 @keyframes out-of-shadow { from, 35% { filter: brightness(0.08); } }
 
 @keyframes drift { to { translate: 14px 0; } }
+
+/* The picture is small here, so the lamps' letters are drawn larger. */
+@media (max-width: 760px), (max-height: 359px) {
+  .sea { --letter-size: 13px; }
+}

@@ -1,5 +1,7 @@
 import test_tabs { BrowserTab, css, open_tab }
-import ../helpers { answer, go_on, model, open_at_the_helm, open_meeting, verdict }
+import ../helpers {
+  answer, go_on, heading_shown, model, open_at_the_helm, open_meeting, situation, verdict,
+}
 import ../rules/fleet { Vessel }
 
 with test_tabs
@@ -135,4 +137,13 @@ test "an action isn't marked if she goes back to lights only before dawn" {
   for control in ["Give way", "Lights only"] { tab.click(control) }
   answer(tab, "Ship", 130)
   expect mark(tab) == [] and verdict(tab) == "Well read"
+}
+
+test "changing boats in one tab changes it in another at night, whose half-made answer stays" {
+  (tab, other) = (open_at_the_helm("Under sail"), open_tab("/"))
+  for control in ["Trawler", "Turn to starboard", "Stand on"] { tab.click(control) }
+  other.click("Under power")
+  expect situation(tab).starts_with("You're under power")
+  expect tab.is_checked("Trawler") and tab.is_checked("Stand on")
+  expect heading_shown(tab) == "005°"
 }

@@ -21,7 +21,8 @@ It's written in Stet, whose pages are experimental, and it has been tried only i
     stet prove                # proves the claims
     stet release --scripts    # writes the site to site/dist
 
-Without `--scripts`, nothing checks the colors in which the lamps are painted.
+Without `--scripts`, nothing checks the colors in which anything is painted, and only a few sizes of
+window are tried.
 
 ## The rules that it keeps
 
@@ -41,6 +42,9 @@ Without `--scripts`, nothing checks the colors in which the lamps are painted.
 12. A hint never crosses out the vessel's real type, or any other that fits the lights.
 13. A watch never gives more than two hints.
 14. Taking a hint changes no mark, and nothing in the logbook.
+15. She's never asked to read lights that her window, from 320×170 up, can't show.
+16. Every answer is either saved, or she's told at its dawn that it wasn't.
+17. One tab's save never loses an answer that another has saved, or brings back one that was cleared.
 
 Where the brief was silent, these were decided:
 
@@ -71,9 +75,7 @@ Where the brief was silent, these were decided:
   even after a reload, so straight after a lone miss it's nearer one question in two. Open meetings
   take half of these reviews, as told below.
 - **The logbook** keeps the last 500 answers in the browser, and any older miss that's still open.
-  Saved answers are marked by today's rules, so one that fits now is no longer a miss. If the
-  browser can't save, she's told, and her answers last only until a reload, or until another tab
-  saves.
+  Saved answers are marked by today's rules, so one that fits now is no longer a miss.
 - **There's one logbook to a browser,** so students who share one share their misses.
 - **A reload starts a new watch,** and keeps the logbook.
 - **A damaged logbook** keeps each answer that can be read, in its order, and each older miss that's
@@ -92,6 +94,9 @@ your boat, where the lights lie and any wind.
 A green sidelight alone lies on your port bow, and a red one on your starboard bow. Both together
 lie dead ahead two times in three, and else dead astern. With no sidelight, she's dead ahead. Under
 sail the wind is on your beam, on the lights' side, or on a random side if they're ahead or astern.
+
+The choice of boat is shared by a browser's tabs. Changing it in one changes it in the others, even
+at night, and your half-made answer stays.
 
 Dawn waits until you've chosen an action. The first line that applies gives the right one:
 
@@ -130,19 +135,46 @@ At night, in any boat, a hint crosses out four types at random. They can't be ch
 night, and if she had chosen one, she now has no type. Her heading and her action stay. A sighting
 takes one hint, and each new watch has two. They aren't saved, and only a watch's end counts them.
 
-**For the owner: a lone white light gets three crossed out, where the ticket says four.** Five types
-fit it. Crossing out a fourth would bar a valid reading, against rules 2 and 3, and would tell her
-something that the dots don't, against rule 5. So a hint picks only among the types that can't show
-the lights on any heading, with either set of lamps. Every other pattern leaves six or seven of
-those. A hint of three still counts as one of her two.
+A hint picks only among the types that can't show the lights on any heading, with either set of
+lamps. Five types fit a lone white light, so there it crosses out three, and still uses one of her
+two.
 
 Where the ticket was silent, these were decided:
 
 - **After a hint, the focus** goes to the model if she pressed H, as it does for the other keys. If
   she used the button, which is then disabled, it goes to her tile, or else the first that's left.
 - **A watch with hints** can still be called clean.
-- **In a short, wide window,** the tiles' portraits shrink. At the helm, the words about the model
-  also go beside it, to make room for the actions.
+
+## When the browser can't save
+
+Whenever there's room, her answer is saved, along with what other tabs have saved and any of this
+tab's answers that are still waiting. One that can't be saved brings a notice at its dawn, however
+often she has dismissed it. Such answers last until a reload, or until another tab saves or clears
+the logbook, and the tab then shows what's really saved.
+
+- **The notice** stays until she dismisses it, or a save in this tab works. Saving a setting doesn't
+  take it away while an answer is still waiting.
+- **A boat or the switch for letters** that can't be saved brings the same notice, and lasts until a
+  reload, or until another tab changes it.
+- **Clearing needs no room.**
+- **A tab learns of another only by a change in what's stored.** So its waiting answers outlast a
+  clearing that leaves storage as this tab last saw it. That takes a logbook with nothing saved, and
+  either storage that's still full or a tab that was frozen.
+- **A browser has no lock on its storage,** so rule 17 can't be kept for two tabs that save within a
+  few milliseconds of each other.
+
+## Windows and colors
+
+- **From 320×170 up,** each lamp on the sea is at least 3 px across, with nothing over it. At night,
+  at dawn and in "Study the fleet", she can get the lamps and any hull in sight at once, and reach
+  every control. She may have to scroll down, but never sideways. Under 568 px wide and 360 px high,
+  the title is hidden, and the sea scrolls away with the page.
+- **From 1280×600 up,** all of the night's controls and the words about the meeting are in sight
+  without scrolling. With a touch screen, that's from 1366×680 up. Under 760 px high, the controls
+  take a wider column and the tiles a single row. A notice takes its room from the sea.
+- **The model's "YOU"** is in 11 px type, however small the model is.
+- **In high-contrast colors,** light or dark, the chosen tile has the system's highlight, and the
+  bells and "YOU" are easy to read. The lamps keep their colors, and the sea stays dark.
 
 ## What's proved
 
@@ -207,8 +239,9 @@ draws and says what they answer.
 - **Saving.** The page writes to storage only to record an answer, to clear the logbook, or to keep
   the switch for letters or the choice of boat. It records only an answer that the watch has just
   taken, and clears only after a yes in a dialog. This rests on Stet's experimental model of a page.
-  What's written is only tested: that every answer gets saved once, that clearing leaves no copy,
-  and that the two settings leave the logbook alone.
+  What's written is only tested: that every answer gets saved once or she's told, that tabs keep
+  each other's answers, that clearing leaves no copy, and that the two settings leave the logbook
+  alone.
 
 ## What's checked as it runs
 
@@ -231,19 +264,27 @@ the compiler couldn't prove is checked when it's used.
   card point along her heading. Each lamp has a part of its model to hang on.
 - **In screenshots of the built site** (site/test/lamp_colors.mjs): that each vessel's lamps and
   their glows come out white, red and green in the right order, from four sides, on a dark sea. It
-  also samples the lamps at dawn, in the swatches and on the model.
+  also samples the lamps at dawn, in the swatches and on the model. It does all that in both
+  high-contrast themes too.
+- **In high-contrast screenshots** (site/test/high_contrast.mjs): that the chosen tile and boat stand
+  out, and that the bells and all words reach a contrast of 4.5 to 1, at night, at dawn, in the study
+  and in the logbook. Those are Chromium's own two themes, and no real system's were tried.
+- **Two tabs and full storage,** against a plain model: what's saved, what each logbook counts and
+  which dawns have the notice, as they answer, clear and reload in random order.
 - **Over an evening of 64 questions:** the verdicts, the reasons for reviews, how often those come,
   the recaps and the list of misses, against a plain model.
 - **Over 48 questions in each boat:** the actions' marks, the reviews and the list of open meetings,
   against a plain model. Also the plan in each of the four places, and a watch's count of actions.
 - **In ten shapes of window,** from a phone held sideways to a laptop: that the lights, the control
-  that has the focus and the verdict are in sight. At the helm, that's tried in five. At 1366×680,
-  all of the night's controls are in sight without scrolling, unless the notice about a damaged
-  logbook is showing. The hint is tried by touch in three shapes of phone.
+  that has the focus and the verdict are in sight. At the helm, that's tried in five. The hint is
+  tried by touch in three shapes of phone.
+- **On both sides of every breakpoint, and in random sizes:** the rules for windows from 320×170
+  (site/test/small_windows.mjs) and from 1280×600 (site/test/laptop_windows.mjs). Other fonts than
+  the test machine's may wrap differently.
 - That each vessel's lamps get their letters, at sea, on the model and in a swatch.
 - That fresh questions reach every vessel on every heading.
 - The rest of what's drawn, said, saved or handled: the arcs and bands, the labels and reminders,
-  dragging and touch, the keys, two tabs at once, full storage, and a phone's width.
+  dragging and touch, the keys, and a phone's width.
 
 The tables of lights were written by this page's programmers, and no instructor has checked them.
 The vessels' looks and the dawn's colors were only looked at.
@@ -260,6 +301,7 @@ The vessels' looks and the dawn's colors were only looked at.
 It uses Stet's look, tabs, dialog, shortcuts, icons and data table. It leaves extra/gestures, which
 reports pans and pinches, since the turntable needs only the spot under one pointer. It leaves
 tooltips too, since the chosen vessel's description is shown above the tiles, where a finger can
-get at it. The notice about a damaged logbook is the look's alert and not a toast, since one that
-stayed until it was read would cover the button that brings the dawn. The choice of boat is the
-look's segmented buttons, and the actions are plain radio buttons.
+get at it. The notices about a damaged logbook and a failed save are the look's alert and not toasts,
+since one that stayed until it was read would cover the lamps or the button that brings the dawn.
+The choice of boat is the look's segmented buttons, and the actions are plain radio buttons. Stet's
+storage slots only read here, since one whose save has failed stops following other tabs.

@@ -161,6 +161,10 @@ pub fn open_at_the_helm(mode: Str) -> BrowserTab {
   tab
 }
 
+pub fn mode_shown(tab: BrowserTab) -> List<Text> {
+  tab.texts(css(".segmented [aria-pressed=true]"))
+}
+
 pub fn situation(tab: BrowserTab) -> Text { tab.texts(css("#situation")).join("") }
 
 // Starts a watch with an empty logbook, on this vessel's lights, in a meeting that has these words.

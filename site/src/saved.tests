@@ -2,8 +2,8 @@ import json
 import random
 import test_tabs { BrowserTab, css, open_tab }
 import ./helpers {
-  answer, answer_rightly, figures, go_on, meetings_listed, open_at_the_helm, open_meeting,
-  open_with, revealed, situation, work_out, wrong_action, storage_key, verdict,
+  answer, answer_rightly, figures, go_on, meetings_listed, mode_shown, open_at_the_helm,
+  open_meeting, open_with, revealed, situation, work_out, wrong_action, storage_key, verdict,
 }
 import ./rules/helpers as rule_helpers { Damage, attempt, decision, saved_with_damage }
 import ./rules/sighting { Reading }
@@ -452,4 +452,34 @@ test "a damaged logbook is set aside only once an answer has been saved in its p
 
   tab.reload()
   expect sightings(tab) == 5
+}
+
+test "an answer at the helm is stored as exactly this text, with its reading and its action apart" {
+  tab = open_at_the_helm("Under power")
+  tab.click("Give way")
+  answer(tab, "Ship", 90)
+  truth = `"truth":{"vessel":"ship","heading":130}`
+  made =
+    `{` + truth + `,"boat":"power","chance":{"is_astern":false,"wind":"port"},"action":"give_way"}`
+  expect tab.stored(:local, storage_key)
+    == `{"attempts":[{`
+      + truth
+      + `,"answer":{"vessel":"ship","heading":90}}],"carried":[],`
+      + `"actions":[{"decision":`
+      + made
+      + `,"age":0}],`
+      + `"meetings":[{"mistake":`
+      + made
+      + `,"owed":2}]}`
+}
+
+test "damaged settings give way to the usual ones, with no notice, and can be saved again" {
+  tab = open_with(json.encode(Logbook { attempts: [attempt(:ship, 90, :ship, 90)] }))
+  for key in ["boat-lights.mode", "boat-lights.letters"] { tab.store(:local, key, "hello") }
+  tab.reload()
+  expect mode_shown(tab) == ["Lights only"] and tab.count(css(".letter")) == 0
+  expect notices(tab) == [] and sightings(tab) == 1
+  tab.click("Under sail")
+  tab.reload()
+  expect mode_shown(tab) == ["Under sail"]
 }

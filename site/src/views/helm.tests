@@ -1,12 +1,12 @@
 import test_tabs { BrowserTab, css, open_tab }
 import ../helpers {
-  answer, go_on, heading_shown, model, open_at_the_helm, open_meeting, situation, verdict,
+  answer, go_on, heading_shown, mode_shown, model, open_at_the_helm, open_meeting, situation,
+  verdict,
 }
 import ../rules/fleet { Vessel }
 
 with test_tabs
 
-fn mode_shown(tab: BrowserTab) -> List<Text> { tab.texts(css(".segmented [aria-pressed=true]")) }
 fn chosen(tab: BrowserTab) -> List<Action> { Action.all.filter(it => tab.is_checked(it.label)) }
 
 test "the drill starts on lights only, and remembers another choice" {

@@ -1,9 +1,11 @@
 import json
 import test_tabs { BrowserTab, css, open_tab, role }
 import ../helpers {
-  answer, answer_rightly, figures, go_on, lights_in_the_dark, open_with, storage_key,
+  answer, answer_rightly, figures, go_on, lights_in_the_dark, open_at_the_helm, open_with,
+  storage_key,
 }
 import ../rules/helpers as rule_helpers { attempt }
+import ../rules/troubles { Attempt }
 
 with test_tabs
 
@@ -16,8 +18,8 @@ const evening = [
   attempt(:sailboat, 180, :sailboat, 180),
 ]
 
-fn open_logbook() -> BrowserTab {
-  tab = open_with(json.encode(logbook.Logbook { attempts: evening }))
+fn open_logbook(attempts: List<Attempt> = evening) -> BrowserTab {
+  tab = open_with(json.encode(logbook.Logbook { attempts }))
   tab.click("Logbook")
   tab
 }
@@ -37,6 +39,19 @@ test "the figures and the table add up an evening's answers" {
   ]
 }
 
+test "a click on “Seen” sorts the types from the least seen, a second from the most, and a third unsorts them" {
+  seen = List.filled(10, Vessel.trawler) + [:ship, :ship, :sailboat]
+  tab = open_logbook(attempts: seen.map(vessel => attempt(vessel, 90, vessel, 90)))
+  names = css("tbody tr > :first-child")
+  unseen: List<Text> = ["Schooner", "Motorboat", "Pilot boat", "Anchored boat", "Anchored ship"]
+  tab.click("Seen")
+  expect tab.texts(names) == unseen + ["Sailboat", "Ship", "Trawler"]
+  tab.click("Seen")
+  expect tab.texts(names)[..3] == ["Trawler", "Ship", "Sailboat"]
+  tab.click("Seen")
+  expect tab.texts(names) == Vessel.all.map(vessel => "{vessel.label}")
+}
+
 test "the rose shows which angles were misjudged" {
   tab = open_logbook()
   expect tab.texts(css(".petal.sure .name")) == ["Bow", "Stern"]
@@ -49,10 +64,20 @@ test "the rose shows which angles were misjudged" {
   expect tab.attribute(css(".petal.shaky path"), "d")?.starts_with("M 92.4 -38.3 ") == true
 }
 
+// site/test/rose_colors.mjs checks that these grades are painted green, brass and red.
+test "an angle is sure from 85% right and shaky from 60%, and its score is shown and told" {
+  (right, grade) = each((17, "sure"), (16, "shaky"), (12, "shaky"), (11, "lost"))
+  tab = open_logbook(
+    attempts: List.filled_by(20, i => attempt(:ship, 90, :ship, if i < right { 90 } else { 270 }))
+  )
+  expect tab.texts(css(".petal.{grade} text")) == ["{right}/20", "Starboard beam"]
+  expect tab.name_of(css(".petal.{grade}")) == "Starboard beam: {right} of 20"
+}
+
 test "a sternlight that's taken for a vessel coming straight on isn't a heading read right" {
-  attempts = [attempt(:sailboat, 0, :trawler, 180), attempt(:sailboat, 45, :trawler, 45)]
-  tab = open_with(json.encode(logbook.Logbook { attempts }))
-  tab.click("Logbook")
+  tab = open_logbook(attempts: [
+    attempt(:sailboat, 0, :trawler, 180), attempt(:sailboat, 45, :trawler, 45),
+  ])
   expect tab.texts(css(".petal.lost text")) == ["0/1", "Stern"]
   expect tab.texts(css(".petal.sure text")) == ["1/1", "Starboard quarter"]
 }
@@ -69,6 +94,25 @@ test "the patterns to master are listed from the newest, with what's owed on eac
     "Your answer would show white over red over red",
     "Read it right 1 more time",
   ]
+}
+
+test "the words above the patterns allow for an open meeting only in its own boat" {
+  (named, under_power, under_sail) = each(
+    ("Ship", "There are none.", "There are none. New questions come from the whole fleet."),
+    (
+      "Trawler",
+      "The newest of these share the reviews with your open meetings.",
+      "Most questions come from the newest of these, their lookalikes and their angles.",
+    ),
+  )
+  told = css("div:has(> .troubles:not(.meetings)) > p")
+  tab = open_at_the_helm("Under power")
+  tab.click("Give way")
+  answer(tab, named, 90)
+  tab.click("Logbook")
+  expect tab.texts(told) == [under_power]
+  for control in ["Drill", "Under sail", "Logbook"] { tab.click(control) }
+  expect tab.texts(told) == [under_sail]
 }
 
 test "a miss outlasts a reload, and comes back until it has been read right twice" {

@@ -1,5 +1,5 @@
-import test_tabs { css }
-import ../helpers { lamp_colors, model, open_study }
+import test_tabs { BrowserTab, css }
+import ../helpers { answer, heading_shown, lamp_colors, model, open_study }
 
 with test_tabs
 
@@ -65,4 +65,27 @@ test "a model that's coming straight on has her green lamp on the viewer's left"
     place = tab.attribute(css(".model-lamp.lamp-{color}"), "cx")?.to_float() else panic("no place")
     expect place.is_near(across, 0.01)
   }
+}
+
+fn is_showing(tab: BrowserTab, name: Str, degrees: Str, has_daylight: Bool) -> Bool {
+  tab.is_checked(name)
+    and heading_shown(tab) == degrees
+    and tab.is_checked("Daylight") == has_daylight
+    and tab.is_visible(css(".sea .hull")) == has_daylight
+}
+
+test "the study stays as it was left, until “Look her over” or a reload" {
+  tab = open_study()
+  for control in ["Trawler", "Turn to port", "Daylight", "Logbook", "Study the fleet"] {
+    tab.click(control)
+  }
+
+  expect is_showing(tab, "Trawler", "125°", false)
+  tab.click("Drill")
+  answer(tab, "Ship", 90)
+  tab.click("Look her over")
+  expect is_showing(tab, "Ship", "130°", true) and tab.is_focused(model)
+  tab.reload()
+  tab.click("Study the fleet")
+  expect is_showing(tab, "Motorboat", "130°", true)
 }

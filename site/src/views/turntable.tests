@@ -1,4 +1,4 @@
-import test_tabs { BrowserTab, css }
+import test_tabs { BrowserTab, css, open_tab }
 import ../helpers { heading_shown, model, open_study }
 
 with test_tabs
@@ -49,4 +49,25 @@ test "the keys and the buttons turn the model, and it goes on round through nort
   tab.click("Turn to starboard")
   tab.press_in(model, "right")
   expect heading_shown(tab) == "005°"
+}
+
+test "Up and Down turn the model too, but not with Ctrl, Alt or Meta, and nor does the right button" {
+  tab = open_tab("/")
+  tab.focus(model)
+  for (key, heading) in [("up", "005°"), ("shift+up", "045°"), ("down", "040°")] {
+    tab.press(key)
+    expect heading_shown(tab) == heading
+  }
+
+  for key in ["ctrl+up", "alt+up", "meta+up"] {
+    tab.press(key)
+    expect heading_shown(tab) == "040°"
+  }
+
+  point_to(tab, -1.0, 0.0)
+  tab.right_click(model)
+  expect heading_shown(tab) == "040°"
+  point_to(tab, -1.0, 0.0)
+  tab.pointer_down()
+  expect heading_shown(tab) == "270°"
 }

@@ -64,10 +64,3 @@ input {
   margin: 0;
   scroll-margin-block: 16px;
 }
-
-/* In a short laptop's window, the actions go beside the plan. */
-@media (min-width: 1280px) and (max-height: 759px) {
-  .encounter:has(.choices) .plan { grid-row: span 2; }
-
-  .choices { grid-column: 2; }
-}

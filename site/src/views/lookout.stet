@@ -66,7 +66,11 @@ view Bells() {
 view AnswerForm() {
   live needs_action = drill.meeting is not none and drill.action is none
 
-  <form class="console" class.at-the-helm={drill.meeting is not none} on.submit={drill.call_dawn()}>
+  <form
+    class="console answer-form"
+    class.at-the-helm={drill.meeting is not none}
+    on.submit={drill.call_dawn()}
+  >
     <ModeChoice/>
     <TypeChoice/>
     <div class="heading-choice">

@@ -88,10 +88,6 @@ svg {
   background: linear-gradient(#2e3d6e, #8b8fb8 88%, #3d5080 88%);
 }
 
-@media (min-width: 1280px) and (max-height: 759px) {
-  .tiles { grid-template-columns: repeat(8, minmax(0, 1fr)); }
-}
-
 @media (forced-colors: active) {
   .tiles label:has(input:checked) {
     border-color: Highlight;

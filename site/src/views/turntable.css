@@ -1,7 +1,7 @@
-/* The drawing has to fill this exactly, since the pointer is measured against it. In a short
-   window it shrinks, to leave room for the rest of the form. */
+/* The drawing has to fill this exactly, since the pointer is measured against it. The form
+   or the study sets --card-width, to leave room for the rest. */
 [role="slider"] {
-  width: min(100%, var(--card-width, clamp(240px, 149dvh - 720px, 52dvh)));
+  width: min(100%, var(--card-width));
   margin-inline: auto;
   border-radius: 16px;
   cursor: grab;
@@ -28,6 +28,7 @@
   font-variant-numeric: tabular-nums;
 }
 
+/* A phone scrolls to the model, so it needn't leave room for the rest. */
 @media (max-width: 760px) {
   [role="slider"] { width: min(76%, max(52dvh, 200px)); }
   .readout { font-size: 0.85rem; }

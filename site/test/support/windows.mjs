@@ -1,12 +1,18 @@
 // Tries the page in many sizes of window.
 import assert from "node:assert/strict";
 
-// This runs in the page. It returns each width or height that a style sheet asks about.
+// This runs in the page. It returns the last width or height before each change of style.
 function breakpoints(dimension) {
   const rules = [...document.styleSheets].flatMap((sheet) => [...sheet.cssRules]);
   const queries = rules.map((rule) => rule.media?.mediaText ?? "").join();
-  return [...queries.matchAll(RegExp(`(min|max)-${dimension}: (\\d+)px`, "g"))]
-    .map(([, bound, pixels]) => Number(pixels) - (bound === "min" ? 1 : 0));
+  const sizesIn = (...shapes) =>
+    shapes.flatMap((shape) => {
+      const pattern = RegExp(shape.replace("D", dimension).replace("N", "(\\d+)px"), "g");
+      return [...queries.matchAll(pattern)].map(([, pixels]) => Number(pixels));
+    });
+  const lastBelow = sizesIn("max-D: N", "D <= N", "D > N", "N < D");
+  const firstAbove = sizesIn("min-D: N", "D >= N", "D < N", "N <= D");
+  return [...lastBelow, ...firstAbove.map((pixels) => pixels - 1)];
 }
 
 // A layout is tightest at the edges of its range, so this has both sides of every breakpoint. The

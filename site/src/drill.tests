@@ -4,10 +4,10 @@ import ./helpers {
   meetings_listed, open_at_the_helm, open_meeting, right_action, situation, turn_to, verdict,
   wrong_action,
 }
+import ./rules/attempts { Attempt }
 import ./rules/helpers as rule_helpers {
   every_reading, fits_textbook, may_show, plain_troubles, textbook_lights,
 }
-import ./rules/troubles { Attempt }
 import ./words
 
 with test_tabs

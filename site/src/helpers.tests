@@ -2,13 +2,13 @@ import json
 import test_tabs { BoundingBox, BrowserTab, css, open_blank_tab, open_tab, wait }
 import ./models/camera { Camera }
 import ./models/shipyard
+import ./rules/attempts { Attempt }
 import ./rules/compass { Heading }
 import ./rules/fleet { Vessel }
 import ./rules/helpers as rule_helpers { textbook_action }
 import ./rules/logbook { Logbook }
 import ./rules/sighting { Reading }
 import ./rules/steering { Action }
-import ./rules/troubles { Attempt }
 
 pub const model = css("#turntable")
 pub const hint = css(".hint")

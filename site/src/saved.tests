@@ -5,9 +5,10 @@ import ./helpers {
   answer, answer_rightly, figures, go_on, meetings_listed, mode_shown, open_at_the_helm,
   open_meeting, open_with, revealed, situation, work_out, wrong_action, storage_key, verdict,
 }
+import ./rules/attempts { Attempt }
 import ./rules/helpers as rule_helpers { Damage, attempt, decision, saved_with_damage }
 import ./rules/sighting { Reading }
-import ./rules/troubles { Attempt, Trouble }
+import ./rules/troubles { Trouble }
 
 with test_tabs
 

@@ -1,4 +1,5 @@
 // How the page says things.
+import ./rules/attempts { Attempt }
 import ./rules/compass { Heading }
 import ./rules/fleet { LampSet, Vessel }
 import ./rules/marking { Span }
@@ -8,7 +9,6 @@ import ./rules/rescue { Loss }
 import ./rules/sighting { Reading }
 import ./rules/steering { Decision, Ruling }
 import ./rules/tallies { Tally }
-import ./rules/troubles { Attempt }
 
 pub fn degrees(heading: Heading) -> Text { "{heading.zero_pad(3)}°" }
 

@@ -1,11 +1,12 @@
 import json
+import ./attempts { Attempt }
 import ./compass { Heading }
 import ./fleet { Vessel }
 import ./meetings { Boat, Chance }
 import ./open_meetings { OpenMeeting }
 import ./sighting { Reading }
 import ./steering { Action, Decision }
-import ./troubles { Attempt, Trouble }
+import ./troubles { Trouble }
 
 pub fn every_reading() -> List<Reading> {
   Vessel.all.flat_map(vessel => compass.headings.map(heading => Reading { vessel, heading }))

@@ -1,10 +1,11 @@
 // The student's latest answers, from which everything that the drill knows of her is worked out.
 import json { Json }
+import ./attempts { Attempt }
 import ./meetings { Meeting }
 import ./open_meetings { OpenMeeting, OpenMeetings, owed_after, owed_in }
 import ./sighting { Pattern }
 import ./steering { Decision }
-import ./troubles { Attempt, Trouble, Troubles, owed_after_all, owed_after_one, owed_on }
+import ./troubles { Trouble, Troubles, owed_after_all, owed_after_one, owed_on }
 
 pub const capacity = 500
 

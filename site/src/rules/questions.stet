@@ -1,10 +1,11 @@
 // Chooses the next question. The random numbers are passed in, so the choice can be proved.
+import ./attempts { Attempt }
 import ./compass { Heading }
 import ./fleet { Vessel }
 import ./meetings { Boat, Chance, meeting_of }
 import ./sighting { Pattern, Reading }
 import ./steering { Decision }
-import ./troubles { Attempt, Troubles }
+import ./troubles { Troubles }
 
 // Why a question was asked. It's the same pattern as one that she missed, the lookalike that she
 // took it for, any vessel at the angle that she misjudged, or a meeting that she got wrong.

@@ -1,8 +1,9 @@
 // Reads a saved logbook, keeping whatever is sound in it.
 import json { Json }
+import ./attempts { Attempt }
 import ./logbook { Logbook, Logged }
 import ./open_meetings { OpenMeeting }
-import ./troubles { Attempt, Trouble, Troubles }
+import ./troubles { Trouble, Troubles }
 
 pub fn sound_part(text: Str) -> Logbook {
   found = as_the_page_wrote_it(text) else pieced_together(text)

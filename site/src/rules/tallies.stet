@@ -1,8 +1,8 @@
 // Adds up which types and which angles the student confuses.
+import ./attempts { Attempt }
 import ./compass { Heading }
 import ./fleet { Vessel }
 import ./steering { Decision }
-import ./troubles { Attempt }
 
 // The side of a vessel that's turned to the viewer, in eighths of a circle clockwise from the bow.
 pub table Aspect    | label: Str {

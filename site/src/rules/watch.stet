@@ -1,11 +1,11 @@
 // A watch is a round of eight sightings, one for each bell.
+import ./attempts { Attempt }
 import ./fleet { Vessel }
 import ./hints
 import ./meetings { Boat, Chance, Meeting, meeting_of }
 import ./questions { Question }
 import ./sighting { Dot, Reading }
 import ./steering { Action, Decision }
-import ./troubles { Attempt }
 
 pub const length = 8
 const hints_allowed = 2

@@ -2,10 +2,10 @@
 import icons { Icon }
 import ../dial
 import ../drill
+import ../rules/attempts { Attempt }
 import ../rules/compass
 import ../rules/marking
 import ../rules/steering { Decision }
-import ../rules/troubles { Attempt }
 import ../rules/watch
 import ../words
 import ./compass_card { CompassCard }

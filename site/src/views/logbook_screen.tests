@@ -4,8 +4,8 @@ import ../helpers {
   answer, answer_rightly, figures, go_on, lights_in_the_dark, open_at_the_helm, open_with,
   storage_key,
 }
+import ../rules/attempts { Attempt }
 import ../rules/helpers as rule_helpers { attempt }
-import ../rules/troubles { Attempt }
 
 with test_tabs
 

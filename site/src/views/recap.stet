@@ -1,8 +1,8 @@
 // The end of a watch, with each of its sightings by daylight.
 import ../drill
+import ../rules/attempts { Attempt }
 import ../rules/steering { Decision }
 import ../rules/tallies
-import ../rules/troubles { Attempt }
 import ../words
 import ./helm { ModeChoice }
 import ./sea { Sea }

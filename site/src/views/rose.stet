@@ -1,7 +1,7 @@
 // The angles round a vessel, each colored by how often the student misjudged it.
 import ../dial
+import ../rules/attempts { Attempt }
 import ../rules/tallies { Aspect, Tally }
-import ../rules/troubles { Attempt }
 
 const radius = 100.0
 

@@ -2,6 +2,7 @@
 import ./rules/compass { Heading }
 import ./rules/fleet { Vessel }
 import ./rules/meetings { Chance }
+import ./rules/open_meetings
 import ./rules/questions { Dice, Question }
 import ./rules/sighting { Pattern, Reading }
 import ./rules/steering { Action }
@@ -86,7 +87,7 @@ fn first_question() -> Question {
 fn lights_on_show() -> Pattern { sighting.pattern_of(@current.dots()) }
 
 fn next_question(last_seen: Pattern?) -> Question {
-  due = saved.open_meetings.due(saved.mode.boat)
+  due = open_meetings.due(saved.open_meetings, saved.mode.boat)
   questions.next(
     saved.open_troubles,
     due,

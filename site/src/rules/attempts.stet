@@ -1,11 +1,12 @@
 // A reading that the student gave, and what it says of her: whether it fits, and whether she
 // misjudged the angle.
 import json { Json }
+import ./backlog { Marked }
 import ./compass { Heading }
 import ./fleet { LampSet, Vessel }
 import ./lamps { Arc }
 import ./marking { Verdict }
-import ./sighting { Reading }
+import ./sighting { Pattern, Reading }
 
 // A question, and what she made of it.
 pub data Attempt { truth: Reading, answer: Reading }
@@ -16,10 +17,15 @@ pub fn Attempt.verdict(self) -> Verdict { marking.mark(@truth.pattern(), @answer
 // The lamps with which her answer is drawn and described.
 pub fn Attempt.lamp_set(self) -> LampSet { marking.lamp_set_for(@answer.vessel, @truth.pattern()) }
 
-pub fn Attempt.is_right(self) -> Bool {
-  claim result == (@verdict() == :fits)
+pub Attempt is Marked {
+  Subject = Pattern
+  fn subject(self) -> Pattern { @truth.pattern() }
 
-  @answer.fits(@truth.pattern())
+  fn is_right(self) -> Bool {
+    claim result == (@verdict() == :fits)
+
+    @answer.fits(@truth.pattern())
+  }
 }
 
 // Whether she misjudged the angle of a vessel under way. If she named the wrong type, her heading

@@ -1,11 +1,12 @@
 // The student's latest answers, from which everything that the drill knows of her is worked out.
 import json { Json }
 import ./attempts { Attempt }
+import ./backlog { Debt, owed_after, owed_after_all, owed_on }
 import ./meetings { Meeting }
-import ./open_meetings { OpenMeeting, OpenMeetings, owed_after, owed_in }
+import ./open_meetings { OpenMeeting, OpenMeetings }
 import ./sighting { Pattern }
 import ./steering { Decision }
-import ./troubles { Trouble, Troubles, owed_after_all, owed_after_one, owed_on }
+import ./troubles { Trouble, Troubles }
 
 pub const capacity = 500
 
@@ -41,8 +42,8 @@ pub fn Logbook.record_action(edit self, decision: Decision?) {
   claim match decision {
     none => @meetings == old @meetings
     some(made) => every meeting: Meeting {
-      owed_in(@open_meetings().open, meeting)
-        == owed_after(owed_in((old self).open_meetings().open, meeting), meeting, made)
+      owed_on(@open_meetings().open, meeting)
+        == owed_after(owed_on((old self).open_meetings().open, meeting), meeting, made)
     }
   }
 
@@ -63,7 +64,7 @@ pub fn Logbook.record(edit self, attempt: Attempt) {
   // What's owed changes by this answer alone, even if an old one has to make room for it.
   claim every pattern: Pattern {
     owed_on(@open_troubles().open, pattern)
-      == owed_after_one(owed_on((old self).open_troubles().open, pattern), pattern, attempt)
+      == owed_after(owed_on((old self).open_troubles().open, pattern), pattern, attempt)
   }
 
   @attempts.push(attempt)
@@ -78,12 +79,12 @@ pub fn Logbook.record(edit self, attempt: Attempt) {
       )
     }
   } by {
-    troubles.answers_can_be_split(owed, pattern, @attempts[..excess], @attempts[excess..])
+    backlog.answers_can_be_split(owed, pattern, @attempts[..excess], @attempts[excess..])
   }
 
   @carried = Troubles.after(@attempts[..excess], carried: @carried).open
 
   // Every miss that is carried is sound, so none is dropped when the list is taken up again.
-  proof filter_all(@carried, it => not it.miss.is_right() and 1 <= it.owed <= 2)
+  proof filter_all(@carried, it => it.is_sound())
   @attempts.remove_range(0, excess)
 }

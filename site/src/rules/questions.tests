@@ -121,7 +121,8 @@ test "the five newest meetings of her boat share the reviews evenly with a misse
     for vessel in under_way { open.learn(decision(boat, vessel, 90, :both_turn)) }
   }
 
-  asked = questions_after([attempt(:ship, 180, :ship, 0)], 3000, due: open.due(:power))
+  asked =
+    questions_after([attempt(:ship, 180, :ship, 0)], 3000, due: open_meetings.due(open, :power))
   repeats = asked.filter(it => it.reason == :missed_meeting(:power))
   expect 900 < repeats.size < 1100 and 900 < asked.count(it => it.reason == :fresh) < 1100
   expect Set.of(repeats.map(it => it.truth.vessel)) == Set.of(under_way[1..])

@@ -1,4 +1,5 @@
 // Who gives way in a meeting. Here "you" are the student, and "she" is the other vessel.
+import ./backlog { Marked }
 import ./compass { Heading }
 import ./meetings { Boat, Chance, Meeting, Place, Side, meeting_of }
 import ./sighting { Pattern, Reading }
@@ -66,7 +67,11 @@ pub data Decision { truth: Reading, boat: Boat, chance: Chance, action: Action }
 pub fn Decision.meeting(self) -> Meeting { meeting_of(@truth.pattern(), @boat, @chance) }
 pub fn Decision.ruling(self) -> Ruling { ruling(@meeting()) }
 
-pub fn Decision.is_right(self) -> Bool { @action == @ruling().action }
+pub Decision is Marked {
+  Subject = Meeting
+  fn subject(self) -> Meeting { @meeting() }
+  fn is_right(self) -> Bool { @action == @ruling().action }
+}
 
 pub proof fn just_the_right_action_is_accepted(decision: Decision) {
   claim decision.is_right()

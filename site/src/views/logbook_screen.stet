@@ -6,6 +6,7 @@ import widgets/dialog
 import ../drill
 import ../rules/fleet { Vessel }
 import ../rules/logbook
+import ../rules/open_meetings
 import ../rules/tallies
 import ../saved
 import ../screens
@@ -101,7 +102,7 @@ view TypeTable() {
 }
 
 view TroubleList() {
-  live are_meetings_due = not saved.open_meetings.due(saved.mode.boat).is_empty()
+  live are_meetings_due = not open_meetings.due(saved.open_meetings, saved.mode.boat).is_empty()
 
   <div>
     <h2>"Patterns to master"</h2>

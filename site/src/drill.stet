@@ -6,6 +6,7 @@ import ./rules/open_meetings
 import ./rules/questions { Dice, Question }
 import ./rules/sighting { Pattern, Reading }
 import ./rules/steering { Action }
+import ./rules/troubles
 import ./rules/watch { Helm, Watch }
 import ./saved
 
@@ -87,10 +88,9 @@ fn first_question() -> Question {
 fn lights_on_show() -> Pattern { sighting.pattern_of(@current.dots()) }
 
 fn next_question(last_seen: Pattern?) -> Question {
-  due = open_meetings.due(saved.open_meetings, saved.mode.boat)
   questions.next(
-    saved.open_troubles,
-    due,
+    troubles.due(saved.open_troubles),
+    open_meetings.due(saved.open_meetings, saved.mode.boat),
     last_seen,
     List.filled_by(throw_count, _ => throw_dice()),
   )

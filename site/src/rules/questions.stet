@@ -25,63 +25,71 @@ pub data Dice {
   wind: u16,
 }
 
-// Only the newest few troubles are reviewed, so that each comes round soon enough to be remembered.
-const troubles_in_play = 5
 const nudge_steps = 4
 
 const under_way: List<Vessel> = Vessel.all.filter(vessel => not vessel.is_anchored())
 
 // Takes the first throw that doesn't repeat the lights that she has just been shown the answer to.
-// `due` has a wrong action for each meeting that may be reviewed.
-pub fn next(troubles: Troubles, due: [Decision], last_seen: Pattern?, throws: [Dice]) -> Question {
+// `misses` and `mistakes` are those that are due for review, from the oldest to the newest.
+pub fn next(
+  misses: [Attempt],
+  mistakes: [Decision],
+  last_seen: Pattern?,
+  throws: [Dice],
+) -> Question {
   require not throws.is_empty()
-  spec has_new_lights = throws.any(it => ask(troubles, due, it).truth.pattern() != last_seen)
+  spec has_new_lights = throws.any(it => ask(misses, mistakes, it).truth.pattern() != last_seen)
   claim if has_new_lights { result.truth.pattern() != last_seen }
 
   // It's the question of one throw, and only throws that repeat those lights are passed over.
   claim any taken in 0..throws.size {
-    is_called_for(result, troubles, due, throws[taken])
-      and every it in throws[..taken] { ask(troubles, due, it).truth.pattern() == last_seen }
+    is_called_for(result, misses, mistakes, throws[taken])
+      and every it in throws[..taken] { ask(misses, mistakes, it).truth.pattern() == last_seen }
   }
 
   claim match result.reason {
     :fresh => true
-    :missed_meeting(_) => any mistake in due { is_repeat_of(result, mistake) }
-    else => any trouble in troubles.open { is_review_of(result, trouble.miss) }
+    :missed_meeting(_) => any mistake in mistakes { is_repeat_of(result, mistake) }
+    else => any miss in misses { is_review_of(result, miss) }
   }
 
   dice =
-    throws.first_where(it => ask(troubles, due, it).truth.pattern() != last_seen) else throws[0]
-  ask(troubles, due, dice)
+    throws.first_where(it => ask(misses, mistakes, it).truth.pattern() != last_seen) else throws[0]
+  ask(misses, mistakes, dice)
 }
 
-fn ask(troubles: Troubles, due: [Decision], dice: Dice) -> Question {
-  claim is_called_for(result, troubles, due, dice)
+fn ask(misses: [Attempt], mistakes: [Decision], dice: Dice) -> Question {
+  claim is_called_for(result, misses, mistakes, dice)
 
-  count = troubles.open.size
-  if dice.review % 3 != 0 and not due.is_empty() and (count == 0 or dice.kind % 2 == 0) {
-    return repeat(due[dice.trouble % due.size], dice)
+  is_review = dice.review % 3 != 0
+  if is_review and not mistakes.is_empty() and (misses.is_empty() or dice.kind % 2 == 0) {
+    return repeat(mistakes[dice.trouble % mistakes.size], dice)
   }
 
-  if count == 0 or dice.review % 3 == 0 {
+  if not is_review or misses.is_empty() {
     return Question { truth: fresh_reading(dice), chance: chance_thrown(dice) }
   }
 
-  review(troubles.open[count - 1 - dice.trouble % min(count, troubles_in_play)].miss, dice)
+  review(misses[misses.size - 1 - dice.trouble % misses.size], dice)
 }
 
 // Two throws in three go back to a mistake, so long as there is one. Meetings and patterns share
-// those evenly, and so do the meetings that are due, and the five newest patterns.
-spec fn is_called_for(question: Question, troubles: Troubles, due: [Decision], dice: Dice) -> Bool {
-  is_meetings_turn = troubles.open.is_empty() or dice.kind % 2 == 0
-  if due.size > 0 and dice.review % 3 != 0 and is_meetings_turn {
-    return is_repeat_of(question, due[dice.trouble % due.size])
+// those evenly, and so do all that are due of each kind.
+spec fn is_called_for(
+  question: Question,
+  misses: [Attempt],
+  mistakes: [Decision],
+  dice: Dice,
+) -> Bool {
+  is_meetings_turn = misses.is_empty() or dice.kind % 2 == 0
+  if mistakes.size > 0 and dice.review % 3 != 0 and is_meetings_turn {
+    return is_repeat_of(question, mistakes[dice.trouble % mistakes.size])
   }
 
   if question.chance != chance_thrown(dice) { return false }
-  count = troubles.open.size
+  count = misses.size
   if count == 0 or dice.review % 3 == 0 { return question.reason == :fresh }
-  miss = troubles.open[count - 1 - dice.trouble % min(count, 5)].miss
+  miss = misses[count - 1 - dice.trouble % count]
   question.reason == reason_thrown(miss, dice) and is_review_of(question, miss)
 }
 
@@ -114,21 +122,21 @@ spec fn is_close(a: Reading, b: Reading) -> Bool {
     and compass.degrees_apart(a.heading, b.heading) <= 20
 }
 
-// No recent miss is shut out: some throws bring back its pattern, and some the lights that she took
-// it for. `age` counts back from the newest miss.
+// None of the five newest misses is shut out: some throws bring back its pattern, and some the
+// lights that it was taken for. `age` counts back from the newest miss.
 pub proof fn recent_misses_come_back(
-  troubles: Troubles,
-  due: [Decision],
+  backlog: Troubles,
+  mistakes: [Decision],
   age: Size,
   last_seen: Pattern?,
   throws: [Dice],
 ) {
-  require age < min(troubles.open.size, 5)
+  require age < min(backlog.open.size, 5)
   require not throws.is_empty() and throws[0].review % 3 != 0 and throws[0].trouble == age
-  require due.is_empty() or throws[0].kind % 2 == 1
+  require mistakes.is_empty() or throws[0].kind % 2 == 1
 
-  spec miss = troubles.open[troubles.open.size - 1 - age].miss
-  spec asked = next(troubles, due, last_seen, throws).truth.pattern()
+  spec miss = backlog.open[backlog.open.size - 1 - age].miss
+  spec asked = next(troubles.due(backlog), mistakes, last_seen, throws).truth.pattern()
   claim if throws[0].reason % 4 == 0 and miss.truth.pattern() != last_seen {
     asked == miss.truth.pattern()
   }

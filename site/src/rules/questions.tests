@@ -25,10 +25,10 @@ fn questions_after(
   throw_count: Size = 12,
 ) -> List<Question> {
   var rng = random.new(7)
-  troubles = Troubles.after(attempts)
+  misses = troubles.due(Troubles.after(attempts))
   List.filled_by(
     count,
-    _ => next(troubles, due, last_seen, List.filled_by(throw_count, _ => throw(edit rng))),
+    _ => next(misses, due, last_seen, List.filled_by(throw_count, _ => throw(edit rng))),
   )
 }
 
@@ -81,7 +81,7 @@ test "there's still a question when every throw repeats those lights" {
   }
 
   miss = attempt(:trawler, 120, :pilot_boat, 120)
-  expect next(Troubles.after([miss]), [], miss.truth.pattern(), [dice, dice]) == Question {
+  expect next([miss], [], miss.truth.pattern(), [dice, dice]) == Question {
     truth: miss.truth,
     chance: Chance { is_astern: true, wind: :port },
     reason: :missed_pattern,

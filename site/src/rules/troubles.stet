@@ -24,6 +24,13 @@ pub fn Trouble.is_forgiven(self) -> Bool {
   @miss.is_right() and @miss.answer.pattern() != @pattern()
 }
 
+// The misses whose patterns are reviewed, from the oldest to the newest.
+pub fn due(troubles: Troubles) -> List<Attempt> {
+  claim result == troubles.open[max(troubles.open.size - 5, 0)..].map(it => it.miss)
+
+  backlog.due_among(troubles.open.map(it => it.miss))
+}
+
 // Whatever is answered in between, a miss isn't forgotten until it has been read right twice.
 pub proof fn no_miss_is_forgotten_early(earlier: [Attempt], miss: Attempt, later: [Attempt]) {
   require not miss.is_right()

@@ -1,10 +1,9 @@
 // What's kept in the browser from one visit to the next.
 import json { Json }
 import storage
-import ./rules/logbook { Logbook }
+import ./rules/logbook { Entry, Logbook }
 import ./rules/meetings { Mode }
 import ./rules/rescue { Loss }
-import ./rules/watch { Entry }
 
 const book_key = "boat-lights.logbook"
 const letters_key = "boat-lights.letters"
@@ -69,8 +68,7 @@ pub fn record(entry: Entry) {
   @stored_book.read_again()
   replaced = Storage.get(:local, book_key)
   var newest = copy @book
-  newest.record(entry.attempt)
-  newest.record_action(entry.decision)
+  newest.record(entry)
   @unsaved_book = save(book_key, newest)
   if @unsaved_book is not none { return }
   if replaced is some(text) and not rescue.is_read_whole(text) {

@@ -6,7 +6,7 @@ import ./helpers {
   open_meeting, open_with, revealed, situation, work_out, wrong_action, storage_key, verdict,
 }
 import ./rules/attempts { Attempt }
-import ./rules/helpers as rule_helpers { Damage, attempt, decision, saved_with_damage }
+import ./rules/helpers as rule_helpers { Damage, attempt, decision, saved_with_damage, well_read }
 import ./rules/sighting { Reading }
 import ./rules/troubles { Trouble }
 
@@ -191,10 +191,7 @@ test "a damaged action costs her neither its sighting nor the other actions" {
     decision(:power, :ship, 180, :both_turn),
     decision(:sail, :trawler, 240, :give_way),
   ] {
-    sound.record(
-      attempt(made.truth.vessel, made.truth.heading, made.truth.vessel, made.truth.heading)
-    )
-    sound.record_action(made)
+    sound.record(well_read(made))
   }
 
   tab = open_with(
@@ -231,8 +228,7 @@ test "a meeting is still owed two after 500 answers to its lights in another boa
     each((some(decision(:power, :sailboat, 90, :give_way)), "500 of 500"), (none, "0 of 0"))
   var full = Logbook {}
   for made in [some(decision(:sail, :sailboat, 90, :stand_on))] + List.filled(500, later) {
-    full.record(attempt(:sailboat, 90, :sailboat, 90))
-    full.record_action(made)
+    full.record(Entry { attempt: attempt(:sailboat, 90, :sailboat, 90), decision: made })
   }
 
   tab = open_with(json.encode(full))

@@ -2,6 +2,7 @@ import json
 import ./attempts { Attempt }
 import ./compass { Heading }
 import ./fleet { Vessel }
+import ./logbook { Entry }
 import ./meetings { Boat, Chance }
 import ./open_meetings { OpenMeeting }
 import ./sighting { Reading }
@@ -144,6 +145,13 @@ pub fn decision(boat: Boat, vessel: Vessel, heading: Heading, action: Action) ->
     chance: Chance { is_astern: false, wind: :port },
     action,
   }
+}
+
+pub fn lights_only(given: Attempt) -> Entry { Entry { attempt: given, decision: none } }
+
+// An answer that has this action, and the right reading.
+pub fn well_read(made: Decision) -> Entry {
+  Entry { attempt: Attempt { truth: made.truth, answer: made.truth }, decision: made }
 }
 
 // A decision about one of the samples, so that generated ones often share a meeting.

@@ -1,4 +1,5 @@
-// The student's latest answers, from which everything that the drill knows of her is worked out.
+// All that the drill remembers of the student: the latest answers, and the misses and meetings that
+// are still open, however long ago they were opened.
 import json { Json }
 import ./attempts { Attempt }
 import ./backlog { Debt, owed_after, owed_after_all, owed_on }
@@ -10,6 +11,9 @@ import ./troubles { Trouble, Troubles }
 
 pub const capacity = 500
 
+// One answer. Its two parts are marked apart, and with lights only, there's no decision.
+pub data Entry { attempt: Attempt, decision: Decision? }
+
 // `age` is how many answers have come since, with an action or without.
 pub data Logged { decision: Decision, age: Age }
 pub Logged is Json
@@ -19,8 +23,8 @@ pub type Age = Int where 0 <= it < capacity
 // The attempts are listed from the oldest to the newest. `carried` has what was still open before
 // the first of them, so that a miss isn't forgiven just for being old.
 //
-// Her actions are kept apart from the attempts, so that neither a wrong one nor a damaged one can
-// touch a reading. `meetings` has those that are open now, however long ago they were opened.
+// The actions are kept apart from the attempts, so that neither a wrong one nor a damaged one can
+// touch a reading. `meetings` has those that are open now.
 pub data Logbook {
   attempts: List<Attempt> = [],
   carried: List<Trouble> = [],
@@ -34,12 +38,20 @@ pub fn Logbook.open_troubles(self) -> Troubles { Troubles.after(@attempts, carri
 
 pub fn Logbook.open_meetings(self) -> OpenMeetings { OpenMeetings.resumed(@meetings) }
 
-// Every answer is recorded here too, so that an action is forgotten along with its attempt.
-pub fn Logbook.record_action(edit self, decision: Decision?) {
-  claim @attempts == old @attempts and @carried == old @carried
+pub fn Logbook.record(edit self, entry: Entry) {
+  claim @attempts == (old @attempts + [entry.attempt])[max(old @attempts.size + 1 - capacity, 0)..]
+
+  // What's owed changes by this answer alone, even if an old one has to make room for it.
+  claim every pattern: Pattern {
+    owed_on(@open_troubles().open, pattern)
+      == owed_after(owed_on((old self).open_troubles().open, pattern), pattern, entry.attempt)
+  }
+
+  // An action is forgotten along with its attempt.
   spec kept = (old @actions).filter(it => it.age < 499).map(it => it.decision)
-  claim @actions.map(it => it.decision) == if decision is some(made) { kept + [made] } else { kept }
-  claim match decision {
+  claim @actions.map(it => it.decision)
+    == if entry.decision is some(made) { kept + [made] } else { kept }
+  claim match entry.decision {
     none => @meetings == old @meetings
     some(made) => every meeting: Meeting {
       owed_on(@open_meetings().open, meeting)
@@ -47,21 +59,13 @@ pub fn Logbook.record_action(edit self, decision: Decision?) {
     }
   }
 
-  @actions =
-    @actions.filter(it => it.age + 1 < capacity).map(it => Logged { ..it, age: it.age + 1 })
-  made = decision else return
-  @actions.push(Logged { decision: made, age: 0 })
-  var learned = @open_meetings()
-  learned.learn(made)
-  @meetings = learned.open
-  proof filter_all(@meetings, it => it.is_sound())
+  @add_attempt(entry.attempt)
+  @age_actions()
+  if entry.decision is some(made) { @add_action(made) }
 }
 
-pub fn Logbook.record(edit self, attempt: Attempt) {
+fn Logbook.add_attempt(edit self, attempt: Attempt) {
   claim @actions == old @actions and @meetings == old @meetings
-  claim @attempts == (old @attempts + [attempt])[max(old @attempts.size + 1 - capacity, 0)..]
-
-  // What's owed changes by this answer alone, even if an old one has to make room for it.
   claim every pattern: Pattern {
     owed_on(@open_troubles().open, pattern)
       == owed_after(owed_on((old self).open_troubles().open, pattern), pattern, attempt)
@@ -87,4 +91,19 @@ pub fn Logbook.record(edit self, attempt: Attempt) {
   // Every miss that is carried is sound, so none is dropped when the list is taken up again.
   proof filter_all(@carried, it => it.is_sound())
   @attempts.remove_range(0, excess)
+}
+
+fn Logbook.age_actions(edit self) {
+  @actions =
+    @actions.filter(it => it.age + 1 < capacity).map(it => Logged { ..it, age: it.age + 1 })
+}
+
+fn Logbook.add_action(edit self, made: Decision) {
+  claim @attempts == old @attempts and @carried == old @carried
+
+  @actions.push(Logged { decision: made, age: 0 })
+  var learned = @open_meetings()
+  learned.learn(made)
+  @meetings = learned.open
+  proof filter_all(@meetings, it => it.is_sound())
 }

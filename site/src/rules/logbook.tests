@@ -1,11 +1,13 @@
-import ./helpers { Exchange, Turn, attempt, decision, plain_meetings, plain_troubles }
+import ./helpers {
+  Exchange, Turn, attempt, decision, lights_only, plain_meetings, plain_troubles, well_read,
+}
 
 test "a full logbook forgets its oldest answer" {
   (first, later) = (attempt(:ship, 0, :ship, 90), attempt(:trawler, 0, :trawler, 0))
   var book = Logbook { attempts: [first] }
-  for _ in 0..499 { book.record(later) }
+  for _ in 0..499 { book.record(lights_only(later)) }
   expect book.attempts.size == 500 and book.attempts[0] == first
-  book.record(later)
+  book.record(lights_only(later))
   expect book.attempts.size == 500 and book.attempts[0] == later
 }
 
@@ -15,9 +17,9 @@ const other_lights = attempt(:pilot_boat, 0, :pilot_boat, 0)
 test "a miss outlasts its place in the logbook, until it has been read right twice" {
   var book = Logbook { attempts: [miss] }
   for _ in 0..2 {
-    for _ in 0..500 { book.record(other_lights) }
+    for _ in 0..500 { book.record(lights_only(other_lights)) }
     expect not book.attempts.has(miss) and book.open_troubles().open.map(it => it.miss) == [miss]
-    book.record(attempt(:ship, 180, :ship, 180))
+    book.record(lights_only(attempt(:ship, 180, :ship, 180)))
   }
 
   expect book.open_troubles().open == []
@@ -29,7 +31,7 @@ test "a full logbook has the same open misses, in the same order, as one without
 ) {
   (first, last) = (earlier.map(it => it.attempt()), later.map(it => it.attempt()))
   var book = Logbook { attempts: first + List.filled(max(500 - first.size, 0), other_lights) }
-  for answer in last { book.record(answer) }
+  for answer in last { book.record(lights_only(answer)) }
   expect book.open_troubles().open == plain_troubles(first + last)
 }
 
@@ -58,19 +60,19 @@ test "the open meetings, and their order, agree with a plain model" (turns: List
     }
   }
 
-  for made in decisions { book.record_action(made) }
+  for made in decisions { book.record(well_read(made)) }
   expect book.open_meetings().open == plain_meetings(decisions)
 }
 
 test "an action is forgotten after 500 more answers, and its meeting stays open" {
   mistake = decision(:sail, :sailboat, 90, :stand_on)
-  later = each(none, some(decision(:power, :sailboat, 90, :give_way)))
+  later = each(lights_only(other_lights), well_read(decision(:power, :sailboat, 90, :give_way)))
   var book = Logbook {}
-  book.record_action(mistake)
-  for _ in 0..499 { book.record_action(later) }
+  book.record(well_read(mistake))
+  for _ in 0..499 { book.record(later) }
   expect book.actions[0].decision == mistake
-  book.record_action(later)
-  expect book.actions.size == if later is none { 0 } else { 500 }
-  expect book.actions.all(it => it.decision == later)
+  book.record(later)
+  expect book.actions.size == if later.decision is none { 0 } else { 500 }
+  expect book.actions.all(it => it.decision == later.decision)
   expect book.open_meetings().open == [OpenMeeting { mistake, owed: 2 }]
 }

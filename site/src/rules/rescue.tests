@@ -1,16 +1,20 @@
-import ./helpers { Damage, Exchange, Turn, attempt, decision, plain_troubles, saved_with_damage }
+import ./helpers {
+  Damage, Exchange, Turn, attempt, decision, plain_troubles, saved_with_damage, well_read,
+}
 
 test "a logbook that the page saved is read back whole" (
   older: List<Exchange>,
   latest: List<Exchange>,
   turns: List<Turn>,
 ) {
-  var book = Logbook {
+  var acted = Logbook {}
+  for turn in turns { acted.record(well_read(turn.decision())) }
+  book = Logbook {
+    ..acted,
     attempts: latest.map(it => it.attempt()),
     carried: plain_troubles(older.map(it => it.attempt())),
   }
 
-  for turn in turns { book.record_action(turn.decision()) }
   for text in [json.encode(book), json.pretty(json.encode(book))] {
     expect sound_part(text) == book and loss_in(text) is none
   }

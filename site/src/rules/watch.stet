@@ -2,6 +2,7 @@
 import ./attempts { Attempt }
 import ./fleet { Vessel }
 import ./hints
+import ./logbook { Entry }
 import ./meetings { Boat, Chance, Meeting, meeting_of }
 import ./questions { Question }
 import ./sighting { Dot, Reading }
@@ -10,32 +11,27 @@ import ./steering { Action, Decision }
 pub const length = 8
 const hints_allowed = 2
 
-pub type Stage = night | dawn(Attempt) | over
+pub type Stage = night | dawn(Entry) | over
 
 // Her own boat, and what she does with it.
 pub data Helm { boat: Boat, action: Action }
-
-// The two parts of an answer, which are marked apart. With lights only, there's no decision.
-pub data Entry { attempt: Attempt, decision: Decision? }
 
 // The question is private, so that no view can give it away. At night they get only its dots
 // and its meeting.
 pub type Watch {
   question: Question,
   pub readonly stage: Stage,
-  pub readonly attempts: List<Attempt>,
-  pub readonly decisions: List<Decision?>,
+  pub readonly entries: List<Entry>,
   // What a hint has crossed out in this sighting.
   pub readonly crossed_out: List<Vessel>?,
   pub readonly hints_used: Int,
 }
-  claim @decisions.size == @attempts.size
-  claim @attempts.size <= length
-  claim @stage != :night or @attempts.size < length
-  claim @stage != :over or @attempts.size == length
+  claim @entries.size <= length
+  claim @stage != :night or @entries.size < length
+  claim @stage != :over or @entries.size == length
   // Dawn shows the vessel that was asked about, and the answer that was just given.
-  claim if @stage is :dawn(attempt) {
-    attempt.truth == @question.truth and @attempts.last() == attempt
+  claim if @stage is :dawn(entry) {
+    entry.attempt.truth == @question.truth and @entries.last() == entry
   }
   claim 0 <= @hints_used <= 2
   // A hint never takes away the real type, or any other that she could rightly name.
@@ -47,7 +43,7 @@ pub type Watch {
 pub fn Watch.new(question: Question) -> Watch {
   claim result.hints_left() == 2 and result.can_hint()
 
-  Watch { question, stage: :night, attempts: [], decisions: [], crossed_out: none, hints_used: 0 }
+  Watch { question, stage: :night, entries: [], crossed_out: none, hints_used: 0 }
 }
 
 pub fn Watch.dots(self) -> List<Dot> { @question.truth.dots() }
@@ -101,9 +97,8 @@ pub fn Watch.answer(edit self, answer: Reading, helm: Helm? = none) -> Entry? {
   claim (result is none) == (old @stage != :night)
   claim match result {
     some(entry) => entry.attempt == Attempt { truth: old @question.truth, answer }
-      and @attempts == old @attempts + [entry.attempt]
-      and @decisions == old @decisions + [entry.decision]
-      and @stage == :dawn(entry.attempt)
+      and @entries == old @entries + [entry]
+      and @stage == :dawn(entry)
     none => identical(self, old self)
   }
 
@@ -128,10 +123,10 @@ pub fn Watch.answer(edit self, answer: Reading, helm: Helm? = none) -> Entry? {
     action: it.action,
   })
 
-  @attempts.push(attempt)
-  @decisions.push(decision)
-  @stage = :dawn(attempt)
-  Entry { attempt, decision }
+  entry = Entry { attempt, decision }
+  @entries.push(entry)
+  @stage = :dawn(entry)
+  entry
 }
 
 // Goes on to the next night, to the end of the watch, or from there to a new watch.
@@ -141,12 +136,10 @@ pub fn Watch.move_on(edit self, next: Question) {
 
   // Her answers stay until the watch is over, which is after the eighth.
   claim if old @stage is :dawn(_) {
-    @attempts == old @attempts
-      and @decisions == old @decisions
-      and @stage == if @attempts.size == 8 { :over } else { :night }
+    @entries == old @entries and @stage == if @entries.size == 8 { :over } else { :night }
   }
 
-  claim if old @stage == :over { @stage == :night and @attempts.is_empty() }
+  claim if old @stage == :over { @stage == :night and @entries.is_empty() }
   claim if old @stage != :night and @stage == :night { @question == next and @crossed_out is none }
 
   // Only a new watch gives her hints back.
@@ -154,7 +147,7 @@ pub fn Watch.move_on(edit self, next: Question) {
 
   match @stage {
     :night => {}
-    :dawn(_) if @attempts.size == length => @stage = :over
+    :dawn(_) if @entries.size == length => @stage = :over
     :dawn(_) => self = Watch { ..self, question: next, stage: :night, crossed_out: none }
     :over => self = Watch(next)
   }
@@ -171,7 +164,7 @@ pub fn marks_what_was_shown(take watch: Watch, answer: Reading, helm: Helm?) -> 
 
 // Which sighting she's on, counting from 1.
 pub fn Watch.bell(self) -> Int {
-  if @stage == :night { @attempts.size + 1 } else { @attempts.size }
+  if @stage == :night { @entries.size + 1 } else { @entries.size }
 }
 
 test "a watch ends after eight answers, however often each is given" {
@@ -189,7 +182,7 @@ test "a watch ends after eight answers, however often each is given" {
     watch.move_on(question)
   }
 
-  expect watch.stage == :over and watch.attempts.size == 8
+  expect watch.stage == :over and watch.entries.size == 8
   watch.move_on(question)
   expect watch.stage == :night and watch.bell() == 1
 }

@@ -13,16 +13,12 @@ import ./turntable { Turntable }
 
 pub view Lookout() {
   if drill.current.stage == :over {
-    <Recap
-      attempts={drill.current.attempts}
-      decisions={drill.current.decisions}
-      hints_used={drill.current.hints_used}
-    />
+    <Recap entries={drill.current.entries} hints_used={drill.current.hints_used}/>
   } else {
     <div class="bridge">
       <Porthole/>
-      if drill.current.stage is :dawn(attempt) {
-        <Debrief attempt={attempt} decision={drill.current.decisions[drill.current.bell() - 1]}/>
+      if drill.current.stage is :dawn(entry) {
+        <Debrief attempt={entry.attempt} decision={entry.decision}/>
       } else {
         <AnswerForm/>
       }
@@ -52,8 +48,8 @@ view Bells() {
   <p class="bell-count">"Sighting {drill.current.bell()} of {watch.length}"</p>
   <ol class="bells" aria-label="This watch">
     for i in 0..watch.length {
-      match drill.current.attempts.get(i) {
-        some(attempt) if attempt.is_right() => <li class="right" aria-label="Right">
+      match drill.current.entries.get(i) {
+        some(entry) if entry.attempt.is_right() => <li class="right" aria-label="Right">
           <Icon name={icons.check}/>
         </li>
         some(_) => <li class="wrong" aria-label="Missed"><Icon name={icons.x}/></li>

@@ -1,19 +1,18 @@
 // The end of a watch, with each of its sightings by daylight.
 import ../drill
-import ../rules/attempts { Attempt }
-import ../rules/steering { Decision }
+import ../rules/logbook { Entry }
 import ../rules/tallies
 import ../words
 import ./helm { ModeChoice }
 import ./sea { Sea }
 
-pub view Recap(attempts: List<Attempt>, decisions: List<Decision?>, hints_used: Int) {
-  live misses = attempts.count(attempt => not attempt.is_right())
-  live actions = tallies.of_actions(decisions.filter_map(it => it))
+pub view Recap(entries: List<Entry>, hints_used: Int) {
+  live misses = entries.count(it => not it.attempt.is_right())
+  live actions = tallies.of_actions(entries.filter_map(it => it.decision))
 
   <div class="report">
     <div id="score">
-      <h2>"Eight bells: {attempts.size - @misses} of {attempts.size} read right"</h2>
+      <h2>"Eight bells: {entries.size - @misses} of {entries.size} read right"</h2>
       if @actions.seen > 0 {
         <p class="action-score">"{words.score(@actions)} actions right"</p>
       }
@@ -32,7 +31,8 @@ pub view Recap(attempts: List<Attempt>, decisions: List<Decision?>, hints_used: 
       }
     </div>
     <ol>
-      for i, attempt in attempts key i {
+      for i, entry in entries key i {
+        attempt = entry.attempt
         <li>
           <div class="picture"><Sea dots={attempt.truth.dots()} revealed={attempt.truth}/></div>
           <b>{words.label_and_heading(attempt.truth)}</b>
@@ -43,7 +43,7 @@ pub view Recap(attempts: List<Attempt>, decisions: List<Decision?>, hints_used: 
           } else {
             <p class="wrong">"You said {words.vessel_on_heading(attempt.answer)}"</p>
           }
-          if decisions[i] is some(decision) and not decision.is_right() {
+          if entry.decision is some(decision) and not decision.is_right() {
             <p class="wrong-action muted">{words.situation(decision.meeting())}</p>
             <p class="wrong-action wrong">{words.action_taken(decision)}</p>
           }

@@ -1,8 +1,8 @@
 import test_tabs { BrowserTab, css, open_tab }
 import ./helpers {
-  answer, answer_rightly, expect_model, figures, go_on, heading_shown, lights_in_the_dark, revealed,
-  meetings_listed, open_at_the_helm, open_meeting, right_action, situation, turn_to, verdict,
-  wrong_action,
+  answer, answer_rightly, clear_logbook, expect_model, figures, go_on, go_to_next_night,
+  heading_shown, lights_in_the_dark, meetings_listed, open_at_the_helm, open_meeting, revealed,
+  right_action, situation, turn_to, verdict, wrong_action,
 }
 import ./rules/attempts { Attempt }
 import ./rules/helpers as rule_helpers {
@@ -97,7 +97,6 @@ test "later questions cluster on a miss and its lookalike, and say why" {
   tab = open_tab("/")
   var related = 0, reasons = Set<Text>()
   for round in 0..16 {
-    if tab.is_visible("Stand another watch") { go_on(tab) }
     lights = lights_in_the_dark(tab)
     is_ship = lights == "white over white over green"
     if round > 0 and (is_ship or lights == "green over white over green") { related += 1 }
@@ -105,7 +104,7 @@ test "later questions cluster on a miss and its lookalike, and say why" {
     // She takes every such ship for a trawler.
     if is_ship { answer(tab, "Trawler", 90) } else { answer_rightly(tab) }
     for reason in tab.texts(css(".why")) { reasons.add("{lights}: {reason}") }
-    go_on(tab)
+    go_to_next_night(tab)
   }
 
   // By chance alone, about one of the fifteen would be.
@@ -238,9 +237,7 @@ test "a student who misses nothing is shown vessels from all round, and never a 
 test "clearing the logbook starts a new watch, with a blank answer" {
   tab = open_tab("/")
   answer(tab, "Trawler", 90)
-  tab.click("Logbook")
-  tab.click("Clear the logbook")
-  tab.click("Clear it")
+  clear_logbook(tab)
   tab.click("Go on watch")
   expect tab.is_visible("Sighting 1 of 8") and tab.count(css(".bells .wrong")) == 0
   expect tab.is_disabled("Name a type first") and heading_shown(tab) == "000°"
@@ -266,11 +263,6 @@ test "a motorboat is a lawful reading of two masthead lights, and no miss" {
 }
 
 const meeting_again = "This meeting came back because you took the wrong action in it."
-
-fn go_to_next_night(tab: BrowserTab) {
-  go_on(tab)
-  if tab.is_visible("Stand another watch") { go_on(tab) }
-}
 
 fn steer_and_answer_rightly(tab: BrowserTab) {
   if situation(tab) != "" { tab.click(right_action(tab).label) }

@@ -5,7 +5,7 @@ import ./models/shipyard
 import ./rules/attempts { Attempt }
 import ./rules/compass { Heading }
 import ./rules/fleet { Vessel }
-import ./rules/helpers as rule_helpers { textbook_action }
+import ./rules/helpers as rule_helpers { textbook_action, textbook_lights }
 import ./rules/logbook { Logbook }
 import ./rules/sighting { Reading }
 import ./rules/steering { Action }
@@ -46,6 +46,15 @@ pub fn answer(tab: BrowserTab, vessel: Str, heading: Int) {
 pub fn go_on(tab: BrowserTab) {
   wait(1s)
   tab.click(css(".onward .primary"))
+}
+
+pub fn go_to_next_night(tab: BrowserTab) {
+  go_on(tab)
+  if tab.is_visible("Stand another watch") { go_on(tab) }
+}
+
+pub fn clear_logbook(tab: BrowserTab) {
+  for control in ["Logbook", "Clear the logbook", "Clear it"] { tab.click(control) }
 }
 
 // Reads the dots from the screen as a good student would, and gives a vessel and a heading.
@@ -112,15 +121,35 @@ pub fn revealed(tab: BrowserTab) -> Reading {
   }
 }
 
-// A test can't choose the page's random numbers, so this starts a watch with a logbook in which
-// she has missed these lights. It's then likely to open with them.
-pub fn reload_after_missing(tab: BrowserTab, truth: Reading) {
+// A test can't choose the page's random numbers. So this starts one watch after another, each with
+// a logbook in which `truth` was missed, which makes it likely to open with those lights.
+pub fn reload_until(tab: BrowserTab, truth: Reading, is_done: fn() -> Bool) {
   other = Reading { ..truth, vessel: if truth.vessel == :trawler { :schooner } else { :trawler } }
 
-  // The lights of her latest answer would be passed over, so she has read some others since.
+  // The lights of the latest answer would be passed over, so some others have been read since.
   attempts = [Attempt { truth, answer: other }, Attempt { truth: other, answer: other }]
-  tab.store(:local, storage_key, json.encode(Logbook { attempts }))
-  tab.reload()
+  for _ in 0..200 {
+    tab.store(:local, storage_key, json.encode(Logbook { attempts }))
+    tab.reload()
+    if is_done() { return }
+  }
+
+  panic("that sighting never came up")
+}
+
+// The night then has this reading's lights, and any meeting has these words.
+pub fn reload_until_showing(tab: BrowserTab, truth: Reading, saying: Str = "") {
+  reload_until(
+    tab,
+    truth,
+    () => lights_in_the_dark(tab) == textbook_lights(truth) and situation(tab).contains(saying),
+  )
+}
+
+pub fn open_showing(truth: Reading) -> BrowserTab {
+  tab = open_tab("/")
+  reload_until_showing(tab, truth)
+  tab
 }
 
 fn corners_of(tab: BrowserTab, polygon: Str) -> List<(F64, F64)> {
@@ -170,16 +199,9 @@ pub fn situation(tab: BrowserTab) -> Text { tab.texts(css("#situation")).join(""
 // Starts a watch with an empty logbook, on this vessel's lights, in a meeting that has these words.
 pub fn open_meeting(mode: Str, vessel: Vessel, heading: Heading, saying: Str = "") -> BrowserTab {
   tab = open_at_the_helm(mode)
-  truth = Reading { vessel, heading }
-  for _ in 0..200 {
-    reload_after_missing(tab, truth)
-    if lights_in_the_dark(tab) == truth.pattern().words() and situation(tab).contains(saying) {
-      tab.store(:local, storage_key, json.encode(Logbook {}))
-      return tab
-    }
-  }
-
-  panic("that meeting never came up")
+  reload_until_showing(tab, Reading { vessel, heading }, saying: saying)
+  tab.store(:local, storage_key, json.encode(Logbook {}))
+  tab
 }
 
 pub fn right_action(tab: BrowserTab) -> Action {

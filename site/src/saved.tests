@@ -2,8 +2,9 @@ import json
 import random
 import test_tabs { BrowserTab, css, open_tab }
 import ./helpers {
-  answer, answer_rightly, figures, go_on, meetings_listed, mode_shown, open_at_the_helm,
-  open_meeting, open_with, revealed, situation, work_out, wrong_action, storage_key, verdict,
+  answer, answer_rightly, clear_logbook, figures, go_on, go_to_next_night, meetings_listed,
+  mode_shown, open_at_the_helm, open_meeting, open_with, revealed, situation, storage_key, verdict,
+  work_out, wrong_action,
 }
 import ./rules/attempts { Attempt }
 import ./rules/helpers as rule_helpers { Damage, attempt, decision, saved_with_damage, well_read }
@@ -93,10 +94,6 @@ test "two tabs that both rescued a logbook keep its sound answers, and each othe
   answer_rightly(other)
   one.click("Logbook")
   expect figures(one)[..2] == ["4", "75%"] and notices(one) == []
-}
-
-fn clear_logbook(tab: BrowserTab) {
-  for control in ["Logbook", "Clear the logbook", "Clear it"] { tab.click(control) }
 }
 
 // Every key in the browser's storage, with its text.
@@ -313,7 +310,7 @@ fn take_step(step: Step, tabs: [BrowserTab], edit model: Browser) {
         model = Browser { saved: model.saved + model.unsaved[Int(which)], is_full: false }
       }
 
-      while not tab.is_visible("Name her type") { go_on(tab) }
+      go_to_next_night(tab)
     }
     :dismiss(which) => if is_warned(tabs[Int(which)]) { tabs[Int(which)].click("Dismiss") }
     :clear(which) => {

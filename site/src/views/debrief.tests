@@ -1,9 +1,9 @@
 import test_tabs { BrowserTab, css, open_tab }
 import ../helpers {
-  answer, go_on, heading_shown, lamp_colors, lights_in_the_dark, reload_after_missing, revealed,
+  answer, go_to_next_night, heading_shown, lamp_colors, lights_in_the_dark, open_showing, revealed,
   verdict,
 }
-import ../rules/helpers as rule_helpers { attempt, textbook_lights }
+import ../rules/helpers as rule_helpers { attempt }
 import ../rules/sighting { Reading }
 
 with test_tabs
@@ -50,10 +50,9 @@ test "after a wrong type, the real vessel is shown, and she can be looked over" 
 fn find_lone_white_light() -> BrowserTab {
   tab = open_tab("/")
   for _ in 0..30 {
-    if tab.is_visible("Stand another watch") { go_on(tab) }
     if lights_in_the_dark(tab) == "a lone white light" { return tab }
     answer(tab, "Anchored boat", 0)
-    go_on(tab)
+    go_to_next_night(tab)
   }
 
   panic("no lone white light came up")
@@ -83,17 +82,6 @@ test "any valid reading of a lone white light is accepted" {
   // The band is for the type that she named. It ends at 67.5°, or goes all the way round.
   band = tab.attribute(css(".band"), "d") else ""
   expect band.ends_with(if reading.0 == "Anchored boat" { " -7.4 -168.8" } else { " 156.1 -64.7" })
-}
-
-// The question is this vessel, within 20° of this heading, showing the same lights.
-fn open_showing(truth: Reading) -> BrowserTab {
-  tab = open_tab("/")
-  for _ in 0..30 {
-    reload_after_missing(tab, truth)
-    if lights_in_the_dark(tab) == textbook_lights(truth) { return tab }
-  }
-
-  panic("those lights never came up")
 }
 
 test "two white lights in line are accepted from either end, and each end gets a band" {

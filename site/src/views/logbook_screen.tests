@@ -1,8 +1,8 @@
 import json
 import test_tabs { BrowserTab, css, open_tab, role }
 import ../helpers {
-  answer, answer_rightly, figures, go_on, lights_in_the_dark, open_at_the_helm, open_with,
-  storage_key,
+  answer, answer_rightly, clear_logbook, figures, go_on, go_to_next_night, lights_in_the_dark,
+  open_at_the_helm, open_with, storage_key,
 }
 import ../rules/attempts { Attempt }
 import ../rules/helpers as rule_helpers { attempt }
@@ -122,11 +122,10 @@ test "a miss outlasts a reload, and comes back until it has been read right twic
   tab.reload()
   var returns = 0
   for _ in 0..20 {
-    if tab.is_visible("Stand another watch") { go_on(tab) }
     if lights_in_the_dark(tab) == "white over white over green" { returns += 1 }
     answer_rightly(tab)
     if returns == 2 { break }
-    go_on(tab)
+    go_to_next_night(tab)
   }
 
   expect returns == 2
@@ -139,8 +138,7 @@ test "clearing the logbook asks first" {
   tab.click("Clear the logbook")
   tab.press("escape")
   expect figures(tab)[0] == "6"
-  tab.click("Clear the logbook")
-  tab.click("Clear it")
+  clear_logbook(tab)
   tab.reload()
   tab.click("Logbook")
   expect tab.is_visible("Nothing logged yet")
@@ -205,8 +203,7 @@ test "a miss stays on the list when a full logbook forgets the answer, until the
   tab.click("Logbook")
   expect figures(tab) == ["500", "100%", "1"]
   expect tab.texts(css(".mix-up")) == ["Ship on 180°, taken for a ship on 000°"]
-  tab.click("Clear the logbook")
-  tab.click("Clear it")
+  clear_logbook(tab)
   tab.click("Go on watch")
   answer_rightly(tab)
   tab.click("Logbook")

@@ -1,8 +1,8 @@
 import test_tabs { BoundingBox, BrowserTab, css, open_tab, role }
 import ../helpers {
-  answer, expect_model, lights_in_the_dark, open_at_the_helm, situation, reload_after_missing,
-  revealed, answer_rightly, figures, go_on, heading_shown, hint, model, open_meeting, storage_key,
-  turn_to, verdict,
+  answer, answer_rightly, clear_logbook, expect_model, figures, go_on, go_to_next_night,
+  heading_shown, hint, lights_in_the_dark, model, open_at_the_helm, open_meeting, reload_until,
+  reload_until_showing, revealed, situation, storage_key, turn_to, verdict,
 }
 import ../rules/fleet { Vessel }
 import ../rules/helpers as rule_helpers { textbook_lights }
@@ -34,20 +34,21 @@ test "from every side, the night shows nothing of a vessel but her lights, and d
   vessel = Vessel.all[each(0..Vessel.all.size)]
   tab = open_tab("/")
   opening = all_but_the_lights(tab)
-  var unmet: List<Reading> = [0, 90, 180, 270].map(heading => Reading { vessel, heading })
-  for _ in 0..60 {
-    reload_after_missing(tab, unmet.first() else break)
-    expect all_but_the_lights(tab) == opening
-    (lights, lamps) = (lights_in_the_dark(tab), lamps_drawn(tab))
-    answer(tab, "Sailboat", 0)
-    truth = revealed(tab)
-    expect lights == textbook_lights(truth) and lamps == lamps_expected(truth)
-    expect lamps_drawn(tab) == lamps
-    expect_model(tab, ".sea .hull", truth)
-    unmet.retain(it => it.vessel != truth.vessel or textbook_lights(it) != lights)
-  }
+  for heading in [0, 90, 180, 270] {
+    wanted = Reading { vessel, heading }
 
-  expect unmet == []
+    // Whatever else comes up on the way is checked too.
+    reload_until(tab, wanted, () => {
+      expect all_but_the_lights(tab) == opening
+      (lights, lamps) = (lights_in_the_dark(tab), lamps_drawn(tab))
+      answer(tab, "Sailboat", 0)
+      truth = revealed(tab)
+      expect lights == textbook_lights(truth) and lamps == lamps_expected(truth)
+      expect lamps_drawn(tab) == lamps
+      expect_model(tab, ".sea .hull", truth)
+      truth.vessel == vessel and lights == textbook_lights(wanted)
+    })
+  }
 }
 
 test "on a small phone, the tallest and the widest lights are in the window, and nothing covers them" {
@@ -56,12 +57,7 @@ test "on a small phone, the tallest and the widest lights are in the window, and
     each(Reading { vessel: :schooner, heading: 0 }, Reading { vessel: :anchored_ship, heading: 90 })
   tab = open_tab("/")
   tab.resize(340, 640)
-  for _ in 0..30 {
-    reload_after_missing(tab, wanted)
-    if lights_in_the_dark(tab) == textbook_lights(wanted) { break }
-  }
-
-  expect lights_in_the_dark(tab) == textbook_lights(wanted)
+  reload_until_showing(tab, wanted)
   (sea, top) = (tab.bounding_box(css(".sea")), tab.bounding_box(css(".window-top")))
   for bulb in tab.bounding_boxes(css(".sea .bulb")) {
     expect sea.x < bulb.x and bulb.x + bulb.width < sea.x + sea.width
@@ -74,18 +70,16 @@ test "on a small phone, the tallest and the widest lights are in the window, and
 test "a lone white light looks just the same, whichever vessel it's on" {
   set_time_limit(120s)
   tab = open_tab("/")
-  var unmet: List<Vessel> = [:sailboat, :motorboat, :ship, :anchored_boat]
   var pictures = List<List<BoundingBox>>()
-  for _ in 0..60 {
-    reload_after_missing(tab, Reading { vessel: unmet.first() else break, heading: 45 })
-    if lights_in_the_dark(tab) != "a lone white light" { continue }
-    pictures.push(tab.bounding_boxes(css(".sea .lamp *")))
-    answer(tab, "Sailboat", 0)
-    met = revealed(tab).vessel
-    unmet.retain(it => it != met)
+  for vessel in [Vessel.sailboat, :motorboat, :ship, :anchored_boat] {
+    reload_until(tab, Reading { vessel, heading: 45 }, () => {
+      if lights_in_the_dark(tab) != "a lone white light" { return false }
+      pictures.push(tab.bounding_boxes(css(".sea .lamp *")))
+      answer(tab, "Sailboat", 0)
+      revealed(tab).vessel == vessel
+    })
   }
 
-  expect unmet == []
   for picture in pictures {
     for i, box in picture {
       first = pictures[0][i]
@@ -98,20 +92,19 @@ test "a lone white light looks just the same, whichever vessel it's on" {
 test "with the same wind, the night is the same for a motorboat's stern as for an anchored boat" {
   set_time_limit(120s)
   tab = open_at_the_helm("Under sail")
-  var unmet: List<Vessel> = [:motorboat, :anchored_boat]
   var nights = Set<(Text, Int)>()
-  for _ in 0..100 {
-    reload_after_missing(tab, Reading { vessel: unmet.first() else break, heading: 20 })
-    if lights_in_the_dark(tab) != "a lone white light" { continue }
-    if not situation(tab).contains("port beam") { continue }
-    nights.add(all_but_the_lights(tab))
-    tab.click("Give way")
-    answer(tab, "Sailboat", 0)
-    met = revealed(tab).vessel
-    unmet.retain(it => it != met)
+  for vessel in [Vessel.motorboat, :anchored_boat] {
+    reload_until(tab, Reading { vessel, heading: 20 }, () => {
+      if lights_in_the_dark(tab) != "a lone white light" { return false }
+      if not situation(tab).contains("port beam") { return false }
+      nights.add(all_but_the_lights(tab))
+      tab.click("Give way")
+      answer(tab, "Sailboat", 0)
+      revealed(tab).vessel == vessel
+    })
   }
 
-  expect unmet == [] and nights.size == 1
+  expect nights.size == 1
 }
 
 fn tile(vessel: Vessel) -> Text { ".tiles label:nth-child({Int(vessel) + 1})" }
@@ -169,8 +162,7 @@ test "a hint takes away her type only if it crosses that out, and leaves her hea
   var outcomes = Set<Bool>()
   for _ in 0..60 {
     if outcomes.size == 2 { break }
-    reload_after_missing(tab, Reading { vessel: :motorboat, heading: 120 })
-    if lights_in_the_dark(tab) != "white over green" { continue }
+    reload_until_showing(tab, Reading { vessel: :motorboat, heading: 120 })
     tab.click("Trawler")
     turn_to(tab, 100)
     tab.click("Stand on")
@@ -210,8 +202,7 @@ test "a hint saves nothing, and an answer after one is logged and reviewed as an
   expect tab.texts(css(".owed")) == ["Read it right 2 more times"]
   tab.click("Drill")
   for _ in 0..40 {
-    go_on(tab)
-    if tab.is_visible("Stand another watch") { go_on(tab) }
+    go_to_next_night(tab)
     if lights_in_the_dark(tab) == lights { break }
     answer_rightly(tab)
   }
@@ -269,9 +260,8 @@ test "a reload, or clearing the logbook, starts a watch with two hints and all e
   if each(false, true) {
     tab.reload()
   } else {
-    for control in ["Logbook", "Clear the logbook", "Clear it", "Go on watch"] {
-      tab.click(control)
-    }
+    clear_logbook(tab)
+    tab.click("Go on watch")
   }
 
   expect tab.is_enabled("Hint (2 left)") and crossed_out(tab) == []
@@ -281,9 +271,8 @@ test "the page's hints differ, and never cross out the trawler that's out there"
   set_time_limit(240s)
   tab = open_tab("/")
   var taken = List<List<Vessel>>()
-  while taken.size < 20 {
-    reload_after_missing(tab, Reading { vessel: :trawler, heading: 240 })
-    if lights_in_the_dark(tab) != "green over white over red" { continue }
+  for _ in 0..20 {
+    reload_until_showing(tab, Reading { vessel: :trawler, heading: 240 })
     tab.press("h")
     taken.push(crossed_out(tab))
   }

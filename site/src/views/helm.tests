@@ -47,7 +47,7 @@ test "G, S and B choose an action, and Enter then brings the dawn" {
   expect verdict(tab) == "Not on that heading"
 }
 
-test "those keys do nothing on lights only, or on another screen" {
+test "G, S and B do nothing on lights only, or on another screen" {
   tab = open_tab("/")
   tab.press("g")
   tab.click("Under sail")

@@ -215,3 +215,21 @@ pub fn wrong_action(tab: BrowserTab) -> Action {
 pub fn meetings_listed(tab: BrowserTab) -> List<Text> {
   tab.texts(css(".meetings :is(p, figcaption)"))
 }
+
+pub fn notices(tab: BrowserTab) -> List<Text> { tab.texts(css(".notice p")) }
+
+// Every key in the browser's storage, with its text.
+pub fn all_stored(tab: BrowserTab) -> List<Text> {
+  tab.stored_keys(:local).map(key => "{key}={tab.stored(:local, key) else ""}")
+}
+
+pub fn sightings(tab: BrowserTab) -> Int {
+  tab.click("Logbook")
+  count = if figures(tab).first() is some(text) { text.to_int() else panic("no count") } else { 0 }
+  tab.click("Drill")
+  count
+}
+
+pub fn is_warned(tab: BrowserTab) -> Bool {
+  tab.is_visible("Your changes couldn't be saved on this device.")
+}

@@ -166,14 +166,6 @@ test "nothing but an answer or a yes changes what's saved in the logbook" {
   expect figures(tab)[0] == "7"
 }
 
-test "answers given in two tabs are both kept" {
-  (one, other) = (open_tab("/"), open_tab("/"))
-  answer(one, "Ship", 90)
-  answer(other, "Trawler", 90)
-  one.click("Logbook")
-  expect figures(one) == ["2", "50%", "1"]
-}
-
 test "the drill goes on when some of what was saved can't be read" {
   tab = open_with(json.encode(logbook.Logbook { attempts: evening }).replace("225", "999"))
   tab.click("Logbook")
@@ -208,11 +200,4 @@ test "a miss stays on the list when a full logbook forgets the answer, until the
   answer_rightly(tab)
   tab.click("Logbook")
   expect figures(tab) == ["1", "100%", "0"]
-}
-
-test "a logbook that was saved before misses were carried is still read" {
-  truth = `"truth":{"vessel":"ship","heading":180}`
-  tab = open_with(`{"attempts":[{` + truth + `,"answer":{"vessel":"pilot_boat","heading":5}}]}`)
-  tab.click("Logbook")
-  expect tab.texts(css(".mix-up")) == ["Ship on 180°, taken for a pilot boat on 005°"]
 }

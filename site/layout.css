@@ -251,7 +251,7 @@
     --portrait-offset: 568px; /* This has the actions, and the card halfway between its sizes. */
   }
 
-  .at-the-helm .helm { grid-column: 1 / -1; }
+  .at-the-helm .turn-buttons { grid-column: 1 / -1; }
 }
 
 /* SHORT LAPTOP. There's width to spare, so the controls take a wider column, on every screen that
@@ -271,7 +271,7 @@
 
   .at-the-helm [role="slider"] { grid-area: 1 / 2 / 3; }
 
-  .at-the-helm .helm { grid-column: 1; }
+  .at-the-helm .turn-buttons { grid-column: 1; }
 
   .at-the-helm .choices { grid-column: 2; }
 }

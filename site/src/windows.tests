@@ -172,7 +172,9 @@ test "on a laptop, the night's controls are all in sight without scrolling" {
   tab.resize(1366, 680)
   for key in ["3", "h"] {
     tab.press(key)
-    for part in [".segmented", ".hint", ".tiles", ".helm", ".plan", "#situation", ".choices"] {
+    for part in [
+      ".segmented", ".hint", ".tiles", ".turn-buttons", ".plan", "#situation", ".choices",
+    ] {
       expect is_in_sight(tab, css(part), screen)
     }
 
@@ -201,7 +203,9 @@ test "on a short laptop, the night's controls are all in sight, even under a not
   tab.resize(width, height)
   for boat in ["Under sail", "Under power"] {
     tab.click(boat)
-    for part in [".segmented", ".hint", ".tiles", "#turntable", ".helm", "#situation", ".choices"] {
+    for part in [
+      ".segmented", ".hint", ".tiles", "#turntable", ".turn-buttons", "#situation", ".choices",
+    ] {
       expect is_in_sight(tab, css(part), screen)
     }
 

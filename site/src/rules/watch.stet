@@ -154,12 +154,14 @@ pub fn Watch.move_on(edit self, next: Question) {
 }
 
 // The dots that she was shown are the ones by which her reading is marked, whatever her action.
-pub fn marks_what_was_shown(take watch: Watch, answer: Reading, helm: Helm?) -> Bool {
-  claim result
+pub proof fn marks_what_was_shown(watch: Watch, answer: Reading, helm: Helm?) {
+  claim is_marked_by_its_dots(watch, answer, helm)
+}
 
-  shown = watch.dots()
-  entry = watch.answer(answer, helm: helm) else return true
-  entry.attempt.is_right() == answer.fits(sighting.pattern_of(shown))
+spec fn is_marked_by_its_dots(watch: Watch, answer: Reading, helm: Helm?) -> Bool {
+  var answered = watch
+  entry = answered.answer(answer, helm: helm) else return true
+  entry.attempt.is_right() == answer.fits(sighting.pattern_of(watch.dots()))
 }
 
 // Which sighting she's on, counting from 1.

@@ -10,13 +10,13 @@
 
 .held { cursor: grabbing; }
 
-.helm {
+.turn-buttons {
   display: flex;
   align-items: center;
   justify-content: space-between;
 }
 
-.helm button { touch-action: manipulation; }
+.turn-buttons button { touch-action: manipulation; }
 
 .readout {
   color: var(--muted-foreground);

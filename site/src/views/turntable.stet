@@ -26,7 +26,7 @@ pub view Turntable(vessel: Vessel?, heading: Heading, is_lit: Bool, on.turn: Hea
     if @holder == event.id { @holder = none }
   }
 
-  fn steer(event: KeyEvent) {
+  fn turn_by_key(event: KeyEvent) {
     if event.alt or event.ctrl or event.meta { return }
     direction = match event.key {
       "ArrowRight" | "ArrowUp" => 1
@@ -59,12 +59,12 @@ pub view Turntable(vessel: Vessel?, heading: Heading, is_lit: Bool, on.turn: Hea
       on.pointermove={follow(event)}
       on.pointerup={let_go(event)}
       on.pointercancel={let_go(event)}
-      on.keydown={steer(event)}
+      on.keydown={turn_by_key(event)}
       on.keydown.enter.prevent={on.enter()}
     >
       <CompassCard vessel={vessel} heading={heading} is_lit={is_lit}/>
     </div>
-    <div class="helm">
+    <div class="turn-buttons">
       <button
         type="button"
         class="icon ghost"

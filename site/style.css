@@ -36,12 +36,6 @@
   font-size: 0.85rem;
 }
 
-.pair {
-  display: grid;
-  grid-template-columns: repeat(2, minmax(0, 1fr));
-  gap: 10px;
-}
-
 .reminder {
   padding-left: 12px;
   border-left: 2px solid var(--brass);

@@ -157,4 +157,4 @@ pub table grounds(ruling: Ruling) -> Str {
   :wind_to_starboard       => "You're both under sail, and you have the wind to starboard. She has it to port or is to windward of you, so she keeps clear (Rule 12)."
 }
 
-pub fn score(tally: Tally) -> Text { "{tally.seen - tally.missed} of {tally.seen}" }
+pub fn score(tally: Tally) -> Text { "{tally.right()} of {tally.seen}" }

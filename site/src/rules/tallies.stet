@@ -26,6 +26,8 @@ pub fn aspect_of(heading: Heading) -> Aspect {
 
 pub data Tally { seen: Int, missed: Int }
 
+pub fn Tally.right(self) -> Int { @seen - @missed }
+
 pub fn overall(attempts: [Attempt]) -> Tally {
   claim result.seen == attempts.size
   claim result.seen - result.missed == attempts.count(it => it.verdict() == :fits)
@@ -45,7 +47,7 @@ pub fn Tally.percent_right(self) -> Int? {
   claim (result is none) == (@seen == 0)
   claim if 0 <= @missed <= @seen and result is some(percent) { (percent == 100) == (@missed == 0) }
 
-  if @seen == 0 { none } else { (@seen - @missed) * 100 / @seen }
+  if @seen == 0 { none } else { @right() * 100 / @seen }
 }
 
 // A vessel at anchor is left out, since she has no sidelights by which to judge her angle.

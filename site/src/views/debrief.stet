@@ -10,7 +10,7 @@ import ../rules/watch
 import ../words
 import ./compass_card { CompassCard }
 import ./helm { ActionMark, ModeChoice }
-import ./lights { Swatch }
+import ./lights { MissPictures }
 import ./study
 
 pub view Debrief(attempt: Attempt, decision: Decision?) {
@@ -26,16 +26,7 @@ pub view Debrief(attempt: Attempt, decision: Decision?) {
       }
     </div>
     if decision is some(made) { <ActionMark decision={made}/> }
-    if not attempt.is_right() {
-      <div class="pair">
-        <Swatch title="You saw" reading={attempt.truth}/>
-        <Swatch
-          title="Your answer would show"
-          reading={attempt.answer}
-          lamp_set={attempt.lamp_set()}
-        />
-      </div>
-    }
+    if not attempt.is_right() { <MissPictures miss={attempt}/> }
     <FittingHeadings attempt={attempt}/>
     <div>
       <h3>"Every reading that fits"</h3>

@@ -6,6 +6,12 @@
 
 stop { stop-color: var(--lamp); }
 
+.pair {
+  display: grid;
+  grid-template-columns: repeat(2, minmax(0, 1fr));
+  gap: 10px;
+}
+
 .swatch svg {
   display: block;
   width: 100%;

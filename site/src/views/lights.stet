@@ -1,5 +1,6 @@
 // Draws the dots that the rules give. Every lamp has the same size and brightness, so that nothing
 // but its color and place says what it is.
+import ../rules/attempts { Attempt }
 import ../rules/fleet { LampSet }
 import ../rules/lamps { Color }
 import ../rules/sighting { Dot, Reading }
@@ -56,4 +57,12 @@ pub view Swatch(title: Str, reading: Reading, lamp_set: LampSet = :usual) {
     </svg>
     <figcaption><small>{title}</small>" "{sighting.pattern_of(@dots).words()}</figcaption>
   </figure>
+}
+
+// The lights that were misread, beside those of the answer that was given.
+pub view MissPictures(miss: Attempt) {
+  <div class="pair">
+    <Swatch title="You saw" reading={miss.truth}/>
+    <Swatch title="Your answer would show" reading={miss.answer} lamp_set={miss.lamp_set()}/>
+  </div>
 }

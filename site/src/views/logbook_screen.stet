@@ -11,7 +11,7 @@ import ../rules/tallies
 import ../saved
 import ../screens
 import ../words
-import ./lights { Swatch }
+import ./lights { MissPictures, Swatch }
 import ./plan { Plan }
 import ./rose { Rose }
 
@@ -83,7 +83,7 @@ fn row_for(vessel: Vessel) -> TypeRow {
   TypeRow {
     vessel: vessel.label,
     seen: tally.seen,
-    right: tally.seen - tally.missed,
+    right: tally.right(),
     taken_for: names.join(", "),
   }
 }
@@ -123,14 +123,7 @@ view TroubleList() {
             <b>{words.label_and_heading(trouble.miss.truth)}</b>
             ", taken for {words.vessel_on_heading(trouble.miss.answer)}"
           </p>
-          <div class="pair">
-            <Swatch title="You saw" reading={trouble.miss.truth}/>
-            <Swatch
-              title="Your answer would show"
-              reading={trouble.miss.answer}
-              lamp_set={trouble.miss.lamp_set()}
-            />
-          </div>
+          <MissPictures miss={trouble.miss}/>
           <p class="owed">"Read it right {trouble.owed.with_noun("more time", "more times")}"</p>
         </li>
       }

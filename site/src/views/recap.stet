@@ -7,17 +7,17 @@ import ./helm { ModeChoice }
 import ./sea { Sea }
 
 pub view Recap(entries: List<Entry>, hints_used: Int) {
-  live misses = entries.count(it => not it.attempt.is_right())
+  live readings = tallies.overall(entries.map(it => it.attempt))
   live actions = tallies.of_actions(entries.filter_map(it => it.decision))
 
   <div class="report">
     <div id="score">
-      <h2>"Eight bells: {entries.size - @misses} of {entries.size} read right"</h2>
+      <h2>"Eight bells: {words.score(@readings)} read right"</h2>
       if @actions.seen > 0 {
         <p class="action-score">"{words.score(@actions)} actions right"</p>
       }
       if hints_used > 0 { <p>"{hints_used.with_noun("hint", "hints")} used"</p> }
-      if @misses > 0 {
+      if @readings.missed > 0 {
         <p class="muted">
           "A pattern that you missed keeps coming back until you've read it right twice."
         </p>
@@ -26,7 +26,7 @@ pub view Recap(entries: List<Entry>, hints_used: Int) {
         <p class="muted">
           "A meeting that you got wrong keeps coming back until you've got it right twice."
         </p>
-      } else if @misses == 0 {
+      } else if @readings.missed == 0 {
         <p class="muted">"A clean watch. Nothing got past you."</p>
       }
     </div>

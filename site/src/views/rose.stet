@@ -2,6 +2,7 @@
 import ../dial
 import ../rules/attempts { Attempt }
 import ../rules/tallies { Aspect, Tally }
+import ../words
 
 const radius = 100.0
 
@@ -25,15 +26,11 @@ view Petal(aspect: Aspect, tally: Tally) {
     "end"
   }
 
-  <g
-    class="petal {grade(tally)}"
-    role="img"
-    aria-label="{aspect.label}: {tally.seen - tally.missed} of {tally.seen}"
-  >
+  <g class="petal {grade(tally)}" role="img" aria-label="{aspect.label}: {words.score(tally)}">
     <path d={dial.wedge(@bearing - 22.5, 45.0, radius)}/>
     if tally.seen > 0 {
       <text class="score" transform="translate({dial.point(@bearing, 72.0)})">
-        "{tally.seen - tally.missed}/{tally.seen}"
+        "{tally.right()}/{tally.seen}"
       </text>
     }
     <text

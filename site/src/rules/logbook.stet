@@ -34,7 +34,13 @@ pub data Logbook {
 
 pub Logbook is Json
 
-pub fn Logbook.open_troubles(self) -> Troubles { Troubles.after(@attempts, carried: @carried) }
+pub fn Logbook.open_troubles(self) -> Troubles {
+  claim if @attempts.last() is some(miss) and not miss.is_right() {
+    result.open.last() == Trouble { miss, owed: 2 }
+  }
+
+  Troubles.after(@attempts, carried: @carried)
+}
 
 pub fn Logbook.open_meetings(self) -> OpenMeetings { OpenMeetings.resumed(@meetings) }
 
@@ -100,6 +106,11 @@ fn Logbook.age_actions(edit self) {
 
 fn Logbook.add_action(edit self, made: Decision) {
   claim @attempts == old @attempts and @carried == old @carried
+
+  // The other meetings keep their order, and a wrong action makes its own the newest.
+  claim @meetings.filter(it => it.meeting() != made.meeting())
+    == (old self).open_meetings().open.filter(it => it.meeting() != made.meeting())
+  claim if not made.is_right() { @meetings.last() == OpenMeeting { mistake: made, owed: 2 } }
 
   @actions.push(Logged { decision: made, age: 0 })
   var learned = @open_meetings()

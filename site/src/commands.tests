@@ -3,6 +3,7 @@ import ./helpers { answer, heading_shown, open_study, verdict }
 
 with test_tabs
 
+// README.md walks a newcomer through this first sighting.
 test "a sighting can be answered from the keyboard alone" {
   tab = open_tab("/")
   tab.press("4")
@@ -12,6 +13,8 @@ test "a sighting can be answered from the keyboard alone" {
   tab.press("enter")
   wait(1s)
   expect verdict(tab) == "Well read"
+  expect tab.texts(css("#verdict p"))
+    == ["She was a ship on 130°. You said a ship on 090°, which shows the same pattern."]
   tab.press("enter")
   tab.press("8")
   expect tab.is_visible("Sighting 2 of 8") and tab.is_checked("Anchored ship")
